@@ -1,0 +1,115 @@
+// Decides how much propane a batch of gas needs.
+import ./gas { Batch, Grams, HeatingValue }
+
+// No blend is as rich as propane itself.
+pub type Limit = HeatingValue where 0 <= it < gas.propane_heating_value
+
+// Both ends are inside the band.
+pub data Band { floor: Limit, ceiling: Limit }
+  where floor <= ceiling, "the floor is above the ceiling"
+
+pub type Dose = ask(Grams) | unreachable(Obstacle)
+
+pub type Obstacle =
+  | too_rich           // The gas is above the ceiling, and propane only raises it.
+  | no_flow            // There's no gas to blend with.
+  | overshoots(Grams)  // The fewest whole grams that reach the floor also pass the ceiling.
+  // Reaching the floor takes this much, which is more than the skid may draw.
+  | over_maximum(Grams)
+
+pub fn dose(batch: Batch, band: Band, max_draw: Grams) -> Dose {
+  claim never panics
+  claim if result is :ask(grams) { lands_in(band, batch, grams) and grams <= max_draw }
+  claim if lands_in(band, batch, 0) { result is :ask(0) }
+
+  // No propane is wasted, and no skid is turned away if some amount would do.
+  claim every other: Grams {
+    if other <= max_draw and lands_in(band, batch, other) {
+      result is :ask(grams) and grams <= other
+    }
+  }
+
+  unblended = batch.blend(0)
+  if unblended.is_above(band.ceiling) { return :unreachable(:too_rich) }
+  if not unblended.is_below(band.floor) { return :ask(0) }
+  if batch.reading.flow == 0 { return :unreachable(:no_flow) }
+
+  grams = grams_to_reach(batch, band.floor)
+  proof blend_has_excess(band.ceiling, batch, grams)
+  prove every other: Grams {
+    if lands_in(band, batch, other) {
+      other >= grams and excess_over(band.ceiling.units, batch, grams) <= 0
+    }
+  } by {
+    propane_only_raises(band.floor, batch, other, grams - 1)
+    propane_only_raises(band.ceiling, batch, grams, other)
+  }
+
+  if batch.blend(grams).is_above(band.ceiling) { return :unreachable(:overshoots(grams)) }
+  if grams > max_draw { return :unreachable(:over_maximum(grams)) }
+  :ask(grams)
+}
+
+// The energy that the gas lacks has to come from what each gram has above the floor.
+fn grams_to_reach(batch: Batch, floor: Limit) -> Grams {
+  require batch.reading.flow > 0, batch.blend(0).is_below(floor)
+  claim never panics
+  claim excess_over(floor.units, batch, result) >= 0
+  claim result >= 1 and excess_over(floor.units, batch, result - 1) < 0
+
+  unblended = batch.blend(0)
+  shortfall = batch.volume() * (unblended.volume * floor.units - unblended.energy)
+  surplus_per_gram = unblended.volume * gas.gram_volume * (gas.propane_heating_value - floor).units
+  prove shortfall > 0
+  prove surplus_per_gram >= 990_000 * gas.gram_volume
+  grams = shortfall.div_round(surplus_per_gram, :ceiling) else panic("propane is above any floor")
+  prove grams >= 1
+  prove excess_over(floor.units, batch, grams) == grams * surplus_per_gram - shortfall
+  prove if grams > 1 {
+    excess_over(floor.units, batch, grams - 1) == (grams - 1) * surplus_per_gram - shortfall
+  }
+
+  Int(grams)
+}
+
+// Whether the batch is inside the band once `grams` are mixed in. This is what the claims mean by
+// it, so it shares no code or constants with what they check.
+pub spec fn lands_in(band: Band, batch: Batch, grams: Int) -> Bool {
+  excess_over(band.floor.units, batch, grams) >= 0
+    and excess_over(band.ceiling.units, batch, grams) <= 0
+}
+
+// A positive multiple of how far the blend is above `limit`, which is in kJ/m3.
+spec fn excess_over(limit: Int, batch: Batch, grams: Int) -> Int {
+  reading = batch.reading
+  total = reading.methane.units
+    + reading.carbon_dioxide.units
+    + reading.nitrogen.units
+    + reading.oxygen.units
+  gas_excess = reading.methane.units * 37_704 - total * limit
+  propane_excess = total * (93_936 - limit)
+  if grams == 0 { return gas_excess }
+
+  // There are flow * seconds / 3,600,000 m3 of gas, and grams / 1,865 m3 of propane.
+  reading.flow.units * batch.seconds * 1865 * gas_excess + grams * 3_600_000 * propane_excess
+}
+
+proof fn blend_has_excess(limit: Limit, batch: Batch, grams: Grams) {
+  claim batch.blend(grams).is_above(limit) == (excess_over(limit.units, batch, grams) > 0)
+}
+
+// A blend that has reached or passed a limit doesn't fall back with more propane.
+proof fn propane_only_raises(limit: Limit, batch: Batch, less: Grams, more: Grams) {
+  spec before = excess_over(limit.units, batch, less)
+  spec after = excess_over(limit.units, batch, more)
+  claim if less <= more and before >= 0 { after >= 0 }
+  claim if less <= more and before > 0 { after > 0 }
+
+  spec per_gram = 3_600_000 * batch.reading.total() * (93_936 - limit.units)
+  prove per_gram > 0
+  if less == 0 and more > 0 {
+    prove after == batch.volume() * before + more * per_gram
+  } else if 0 < less < more {
+    prove after == before + (more - less) * per_gram
+  }
+}
