@@ -1,0 +1,44 @@
+// The one propane tank that all the skids draw from.
+import ./gas { Grams }
+
+pub type Contents { start: Grams, reserve: Grams, level: Grams }
+  // A tank that starts below its reserve gives nothing.
+  claim @level >= @reserve or @level == @start
+
+pub fn Contents.new(level: Grams, reserve: Grams) -> Contents {
+  claim result.level == level and result.reserve == reserve
+
+  Contents { start: level, reserve, level }
+}
+
+pub data Gauge { level: Grams, spare: Grams }
+
+fn Contents.gauge(self) -> Gauge { Gauge { level: @level, spare: max(@level - @reserve, 0) } }
+
+fn Contents.withdraw(edit self, grams: Grams) {
+  require grams <= @gauge().spare
+  claim @level == old @level - grams and @reserve == old @reserve
+  claim grams == 0 or @level >= @reserve
+
+  @level -= grams
+}
+
+pub locked port Tank = Contents { gauge, withdraw }
+
+// A grant comes with the level that it left, and a refusal with what the tank had above its
+// reserve.
+pub type Answer = granted(level: Grams) | refused(spare: Grams)
+
+// Takes all of `grams` from the tank, or nothing.
+pub fn request(grams: Grams) -> Answer {
+  claim before Tank.withdraw(taken) { taken == grams }
+  claim Tank.withdraw.calls.size == if result is :granted(_) { 1 } else { 0 }
+  claim last Tank.gauge returned gauge and (result is :granted(_)) == (grams <= gauge.spare)
+
+  atomic Tank {
+    gauge = Tank.gauge()
+    if grams > gauge.spare { return :refused(gauge.spare) }
+    Tank.withdraw(grams)
+    :granted(gauge.level - grams)
+  }
+}
