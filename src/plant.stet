@@ -1,0 +1,26 @@
+// What the operators set, as it's written in the plant's JSON file.
+import json { Json }
+import ./dosing { Band }
+import ./gas { Grams, Seconds }
+
+const name_characters = ascii_set_where(c => c is 'a'..='z' | '0'..='9' | '-' | '_')
+
+// A name picks a skid's feed and is a word of the log, so it has only one spelling and no spaces.
+pub type Name = Text
+  where it.size > 0 and it.bytes.all(c => name_characters.has(c)),
+    "must be made of lower-case letters, digits, - and _"
+
+pub data Skid { name: Name, band: Band, max_draw_grams: Grams }
+
+pub type Skids = List<Skid> where has_distinct_names(it), "two skids have the same name"
+
+pub data Plant { reserve_grams: Grams, period_seconds: Seconds, skids: Skids }
+
+Plant is Json
+
+fn has_distinct_names(skids: [Skid]) -> Bool {
+  Set.of(skids.map(skid => skid.name)).size == skids.size
+}
+
+// No setting has a default and no unknown one is skipped, so a misspelled reserve can't be lost.
+pub fn parse(source: [u8]) -> Plant { json.decode_strict<Plant>(source) }

@@ -1,0 +1,39 @@
+const two_skids = """
+  \{"reserve_grams": 500, "period_seconds": 60, "skids": [
+    \{"name": "north", "band": \{"floor": 37.5, "ceiling": 39}, "max_draw_grams": 900},
+    \{"name": "south", "band": \{"floor": 36, "ceiling": 38}, "max_draw_grams": 0}
+  ]}
+  """
+
+// The message for the plant above with one thing changed.
+fn problem_with(right: Str, wrong: Str) -> Text {
+  _ = parse(two_skids.replace(right, wrong)) catch e { return "{e}" }
+  "no problem"
+}
+
+test "a plant's settings are read exactly" {
+  expect parse(two_skids) == Plant {
+    reserve_grams: 500,
+    period_seconds: 60,
+    skids: [
+      Skid { name: "north", band: Band { floor: 37.5, ceiling: 39 }, max_draw_grams: 900 },
+      Skid { name: "south", band: Band { floor: 36, ceiling: 38 }, max_draw_grams: 0 },
+    ],
+  }
+}
+
+test "a wrong setting is refused, with its place and the reason" {
+  expect problem_with("500", "-1") == `"reserve_grams": must be at least 0`
+  expect problem_with("500", "0.5") == `"reserve_grams": must be a whole number`
+  expect problem_with("reserve_grams", "reserve")
+    == "line 1: the name at column 2 isn't allowed here. Did you mean reserve_grams?"
+  expect problem_with("60", "0") == `"period_seconds": must be 1 to 86400`
+  expect problem_with("37.5", "39.001") == `"skids[0].band": the floor is above the ceiling`
+  expect problem_with("37.5", "37.5001")
+    == `"skids[0].band.floor": must have at most 3 digits after the point`
+  expect problem_with("39", "1050")
+    == `"skids[0].band.ceiling": must be at least 0 and less than 93.936`
+  expect problem_with("south", "north") == `"skids": two skids have the same name`
+  expect problem_with("south", "../south")
+    == `"skids[1].name": must be made of lower-case letters, digits, - and _`
+}
