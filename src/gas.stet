@@ -1,6 +1,8 @@
 // Biogas, and what propane does to its heating value. All of it is exact arithmetic, so rounding
 // never decides whether a blend is inside its band.
 
+import csv
+
 pub type Grams = Int where it >= 0
 
 // In MJ/m3. Heating values are gross, and volumes are of ideal gas at 15 °C and 101.325 kPa.
@@ -27,6 +29,8 @@ pub data Reading {
 }
   where 99 <= methane + carbon_dioxide + nitrogen + oxygen <= 101,
     "the percentages must add up to between 99 and 101"
+
+pub Reading is csv.Csv
 
 // The gas that passes through a skid in one period.
 pub data Batch { reading: Reading, seconds: Seconds }

@@ -1,0 +1,39 @@
+// A skid's feed, which is CSV: a header, and then one reading on each line.
+import csv
+import ./gas { Reading }
+
+// The order is fixed and the flow comes first, so that a line cut short can't understate the flow.
+const header = "flow,methane,carbon_dioxide,nitrogen,oxygen"
+
+pub data WrongHeader {}
+
+WrongHeader is Shown {
+  fn text(self) -> Text { "the first line must be {header}" }
+}
+
+pub data BadReading { reason: Text }
+
+pub fn check_header(line: [u8]) {
+  cells = csv.rows(line.utf8_lossy(), ',') catch _ { fail WrongHeader {} }
+  names = cells.first() else fail WrongHeader {}
+  if names.map(name => name.trim()) != header.split(',').list() { fail WrongHeader {} }
+}
+
+// Each line is parsed by itself, so that a stray quote costs only its own reading.
+pub fn parse_reading(line: [u8]) -> Reading {
+  text = line.utf8() else fail BadReading { reason: "the line isn't UTF-8" }
+  readings = csv.decode<Reading>("{header}\n{text}", ',', csv.RecordOptions {
+    trim_cells: true,
+  }) catch e {
+    fail BadReading {
+      reason: match e {
+        csv.ParseError(error) => "{error.kind.message()}"
+        // The column may be blank.
+        csv.RecordError(error) => "{error.column} {error.message}".trim()
+      },
+    }
+  }
+
+  [reading] = readings else fail BadReading { reason: "the line has no reading" }
+  reading
+}
