@@ -1,0 +1,32 @@
+import ./dosing { Band }
+import ./gas { Flow, Percent, Reading }
+import ./tank { Contents }
+
+const north = Skid { name: "north", band: Band { floor: 37, ceiling: 37.6 }, max_draw_grams: 900 }
+
+// Runs a minute of gas through the north skid, and returns what the log would say.
+fn logged(flow: Flow, methane: Percent) -> Text {
+  reading = Reading { flow, methane, carbon_dioxide: 100 - methane, nitrogen: 0, oxygen: 0 }
+  batch = Batch { reading, seconds: 60 }
+  describe(enrich(north, batch), batch)
+}
+
+test "a skid is granted what it needs until the tank can't spare it all"
+    with Tank = Contents(1000, 500) {
+  expect logged(600, 96) == "granted 264 g: 36.195 to 37.001 MJ/m3, leaving 736 g in the tank"
+  expect logged(600, 96) == "refused: needs 264 g, but the tank has 236 g above its reserve"
+  expect logged(300, 96) == "granted 132 g: 36.195 to 37.001 MJ/m3, leaving 604 g in the tank"
+  expect Tank.gauge().level == 604
+}
+
+test "gas that's in band is granted zero, even by an empty tank" with Tank = Contents(0, 500) {
+  expect logged(600, 99) == "granted 0 g: the gas is already in band at 37.326 MJ/m3"
+}
+
+test "a skid that can't reach its band takes nothing" with Tank = Contents(100_000, 0) {
+  expect logged(600, 90) == "refused: needs 1005 g, which is over the skid's maximum draw"
+  expect logged(600, 99.725) == "refused: the gas is above its band at 37.601 MJ/m3"
+  expect logged(0, 96) == "refused: no gas is flowing"
+  expect logged(0.1, 96) == "refused: 0 g falls short of the band, and 1 g overshoots it"
+  expect Tank.gauge().level == 100_000
+}
