@@ -13,10 +13,16 @@ pub fn Contents.new(level: Grams, reserve: Grams) -> Contents {
 
 pub data Gauge { level: Grams, spare: Grams }
 
-fn Contents.gauge(self) -> Gauge { Gauge { level: @level, spare: max(@level - @reserve, 0) } }
+fn Contents.gauge(self) -> Gauge {
+  claim result.level == @level and result.spare == max(@level - @reserve, 0)
+
+  Gauge { level: @level, spare: @spare() }
+}
+
+fn Contents.spare(self) -> Grams { max(@level - @reserve, 0) }
 
 fn Contents.withdraw(edit self, grams: Grams) {
-  require grams <= @gauge().spare
+  require grams <= @spare()
   claim @level == old @level - grams and @reserve == old @reserve
   claim grams == 0 or @level >= @reserve
 

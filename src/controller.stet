@@ -1,0 +1,67 @@
+// Runs each skid as its own task, and keeps the log.
+import io
+import tasks
+import time
+import ./feed
+import ./gas { Batch, Grams, Seconds }
+import ./plant { Plant, Skid }
+import ./skid as skids
+import ./tank { Contents, Tank }
+
+pub data LogLost {}
+
+// Runs until every feed in `folder` has ended, and returns whether all of them were sound. If the
+// log can't be written, every skid stops, since nobody would hear of its grants.
+pub fn run(plant: Plant, level: Grams, folder: Path) -> Bool {
+  with Tank = Contents(level, plant.reserve_grams) {
+    log("start: {level} g in the tank, with a reserve of {plant.reserve_grams} g")
+    soundness = tasks.map(plant.skids, skid => run_skid(skid, plant.period_seconds, folder))
+    log("end: {Tank.gauge().level} g in the tank")
+    soundness.all(is_sound => is_sound)
+  }
+}
+
+// Returns whether the feed was sound. One that breaks stops only its own skid.
+fn run_skid(skid: Skid, seconds: Seconds, folder: Path) -> Bool {
+  var line_number = 0, is_sound = true
+  io.reader("{folder}/{skid.name}.csv").each_line(line => {
+    line_number += 1
+    if line_number == 1 {
+      feed.check_header(line)
+    } else if not line.trim().is_empty() {
+      if not answer(skid, seconds, line_number, line) { is_sound = false }
+
+      // A skid with a backlog mustn't empty the tank before the others have had a turn.
+      if tasks.sleep(0s) is not :woke { fail LogLost {} }
+    }
+  }) catch e {
+    match e {
+      LogLost(lost) => fail lost
+      feed.WrongHeader(problem) => log("{skid.name}: stopped: {problem}")
+      io.Error(problem) => log("{skid.name}: stopped: {problem}")
+    }
+
+    return false
+  }
+
+  is_sound
+}
+
+// Logs a grant or a refusal for one line of a feed, and returns whether it was a valid reading.
+// Nothing here may wait, or another skid's later grant could be logged before this one.
+fn answer(skid: Skid, seconds: Seconds, line_number: Int, line: [u8]) -> Bool {
+  source = "{skid.name} line {line_number}"
+  reading = feed.parse_reading(line) catch e {
+    log("{source}: refused: bad reading: {e.reason}")
+    return false
+  }
+
+  batch = Batch { reading, seconds }
+  log("{source}: {skids.describe(skids.enrich(skid, batch), batch)}")
+  true
+}
+
+fn log(entry: Str) {
+  Console.print("{time.format_ms(Clock.now())} {entry}")
+  if Stdout.flush() is :failed(_) { fail LogLost {} }
+}
