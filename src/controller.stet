@@ -10,21 +10,25 @@ import ./tank { Contents, Tank }
 
 pub data LogLost {}
 
-// Runs until every feed in `folder` has ended, and returns whether all of them were sound. If the
-// log can't be written, every skid stops, since nobody would hear of its grants.
-pub fn run(plant: Plant, level: Grams, folder: Path) -> Bool {
+// Runs until every feed has ended, and returns whether all of them were sound. `feeds` is in the
+// order of the skids. If the log can't be written, every skid stops, since nobody would hear of its
+// grants.
+pub fn run(plant: Plant, level: Grams, feeds: [Path]) -> Bool {
+  require feeds.size == plant.skids.size
+
   with Tank = Contents(level, plant.reserve_grams) {
     log("start: {level} g in the tank, with a reserve of {plant.reserve_grams} g")
-    soundness = tasks.map(plant.skids, skid => run_skid(skid, plant.period_seconds, folder))
+    soundness =
+      tasks.map_index(feeds.size, i => run_skid(plant.skids[i], plant.period_seconds, feeds[i]))
     log("end: {Tank.gauge().level} g in the tank")
     soundness.all(is_sound => is_sound)
   }
 }
 
 // Returns whether the feed was sound. One that breaks stops only its own skid.
-fn run_skid(skid: Skid, seconds: Seconds, folder: Path) -> Bool {
+fn run_skid(skid: Skid, seconds: Seconds, feed_path: Path) -> Bool {
   var line_number = 0, is_sound = true
-  io.reader("{folder}/{skid.name}.csv").each_line(line => {
+  io.reader(feed_path).each_line(line => {
     line_number += 1
     if line_number == 1 {
       feed.check_header(line)

@@ -1,34 +1,58 @@
-// enrich PLANT FEEDS --tank GRAMS
+// enrich PLANT FEED... --tank GRAMS
 import cli
 import io
 import system
 import ./controller
 import ./gas { Grams }
-import ./plant
+import ./plant { Skid }
 
 // Shares one tank of propane among a plant's skids, and logs each grant and refusal.
 data Options {
-  plant: cli.File,  // a JSON file with the reserve, and each skid's band and maximum draw
-  feeds: cli.File,  // a folder with each skid's readings, in a file or a named pipe called NAME.csv
-  tank: Grams,      // the grams of propane that are in the tank now
+  plant: cli.File,        // a JSON file with the reserve, and each skid's band and maximum draw
+  feeds: List<cli.File>,  // each skid's readings, in a file or a named pipe called NAME.csv
+  tank: Grams,            // the grams of propane that are in the tank now
 }
 
-Options is cli.Cli { plant as "PLANT", feeds as "FEEDS", tank as "--tank GRAMS" }
+Options is cli.Cli { plant as "PLANT", feeds as "FEED", tank as "--tank GRAMS" }
+
+data WrongFeeds { reason: Text }
+
+// Pairs feeds with skids by name, so that the order of the arguments can't cross two skids' gas.
+fn feed_paths(skids: [Skid], feeds: [cli.File]) -> List<Path> {
+  var unpaired = Map<Text, Path>()
+  for feed in feeds {
+    (before, after) = feed.text().cut_last('/')
+    name = after else before
+    if unpaired.has(name) { fail WrongFeeds { reason: "two feeds are called {name}" } }
+    unpaired[name] = feed.path()
+  }
+
+  var paths = List<Path>()
+  for skid in skids {
+    name = "{skid.name}.csv"
+    path = unpaired.swap_remove(name) else fail WrongFeeds { reason: "no feed is called {name}" }
+    paths.push(path)
+  }
+
+  if unpaired.keys().first() is some(name) {
+    fail WrongFeeds { reason: "{name} is no skid's feed" }
+  }
+
+  paths
+}
+
+fn report(exit_code: u8, message: Str) -> u8 {
+  io.report(exit_code, "enrich: {system.unquoted_line(message)}")
+}
 
 fn main() -> u8 {
   options = cli.read<Options>("enrich") catch e { return cli.report(e) }
-  source = io.read(options.plant.path()) catch e { return io.report(2, "enrich: {e}") }
-  settings = plant.parse(source) catch e {
-    return io.report(2, "enrich: {options.plant}: {system.unquoted_line("{e}")}")
+  source = io.read(options.plant.path()) catch e { return report(2, "{e}") }
+  settings = plant.parse(source) catch e { return report(2, "{options.plant.text()}: {e}") }
+  feeds = feed_paths(settings.skids, options.feeds) catch e { return report(2, e.reason) }
+  is_sound = controller.run(settings, options.tank, feeds) catch _ {
+    return report(3, "stopped, because the log can't be written")
   }
 
-  is_sound = controller.run(settings, options.tank, options.feeds.path()) catch _ {
-    return io.report(3, "enrich: stopped, because the log can't be written")
-  }
-
-  if is_sound {
-    0
-  } else {
-    io.report(1, "enrich: some readings couldn't be used, as the log says")
-  }
+  if is_sound { 0 } else { report(1, "some readings couldn't be used, as the log says") }
 }

@@ -13,6 +13,8 @@ const header = "flow,methane,carbon_dioxide,nitrogen,oxygen\n"
 // A minute of this gas needs 431 g in the north skid, and 264 g in the south one.
 const lean = "600,96,2,1.5,0.5\n"
 
+const feeds = "feeds/south.csv feeds/north.csv"
+
 fn with_feeds(north: Str, south: Str, scene: fn()) {
   scenarios.run(
     main,
@@ -34,7 +36,7 @@ fn entries_of(name: Str, result: CommandResult) -> List<Text> {
 
 test "skids take turns at the tank until it's down to its reserve" with scenarios {
   with_feeds(header + lean + lean, header + lean + lean, () => {
-    result = run_command("plant.json feeds --tank 1459")
+    result = run_command("plant.json {feeds} --tank 1459")
     expect result.exit_code == 0 and result.stderr == ""
     expect entries(result) == [
       "start: 1459 g in the tank, with a reserve of 500 g",
@@ -49,7 +51,7 @@ test "skids take turns at the tank until it's down to its reserve" with scenario
 
 test "a bad reading is refused, and its skid goes on" with scenarios {
   with_feeds(header + "\"600\n\r\n600,100,0,0,0", header, () => {
-    result = run_command("plant.json feeds --tank 1000")
+    result = run_command("plant.json {feeds} --tank 1000")
     expect result.exit_code == 1
     expect entries_of("north", result) == [
       "north line 2: refused: bad reading: a quote isn't closed",
@@ -60,7 +62,7 @@ test "a bad reading is refused, and its skid goes on" with scenarios {
 
 test "a feed with no header stops only its own skid" with scenarios {
   with_feeds(lean + lean, header + lean, () => {
-    result = run_command("plant.json feeds --tank 1000")
+    result = run_command("plant.json {feeds} --tank 1000")
     expect result.exit_code == 1
     expect entries_of("north", result) == ["north: stopped: the first line must be {header.trim()}"]
     expect entries(result).last() == "end: 736 g in the tank"
@@ -69,34 +71,45 @@ test "a feed with no header stops only its own skid" with scenarios {
 
 test "a missing feed stops only its own skid" with scenarios {
   with_feeds(header + lean, header, () => {
-    write_file("plant.json", two_skids.replace("south", "west"))
-    result = run_command("plant.json feeds --tank 1000")
+    result = run_command("plant.json feeds/north.csv south.csv --tank 1000")
     expect result.exit_code == 1
-    expect entries_of("west", result) == [`west: stopped: "feeds/west.csv": no such file or folder`]
+    expect entries_of("south", result) == [`south: stopped: "south.csv": no such file or folder`]
     expect entries(result).last() == "end: 569 g in the tank"
   })
 }
 
 test "nothing is granted if a setting is wrong" with scenarios {
   with_feeds(header + lean, header, () => {
-    expect run_command("other.json feeds --tank 1000")
+    expect run_command("other.json {feeds} --tank 1000")
       == CommandResult { exit_code: 2, stderr: "enrich: \"other.json\": no such file or folder\n" }
     for tank in ["", "--tank=-1", "--tank 1.5"] {
-      result = run_command("plant.json feeds {tank}")
+      result = run_command("plant.json {feeds} {tank}")
       expect result.exit_code == 2 and result.stdout == "" and result.stderr.contains("--tank")
     }
 
     write_file("plant.json", two_skids.replace("500", "-1"))
-    expect run_command("plant.json feeds --tank 1000") == CommandResult {
+    expect run_command("plant.json {feeds} --tank 1000") == CommandResult {
       exit_code: 2,
       stderr: "enrich: plant.json: \"reserve_grams\": must be at least 0\n",
     }
   })
 }
 
+test "each skid must have exactly one feed" with scenarios {
+  (given, message) = each(
+    ("feeds/north.csv", "no feed is called south.csv"),
+    ("feeds/north.csv feeds/south.csv west.csv", "west.csv is no skid's feed"),
+    ("feeds/north.csv feeds/south.csv north.csv", "two feeds are called north.csv"),
+  )
+  with_feeds(header + lean, header + lean, () => {
+    expect run_command("plant.json {given} --tank 1000")
+      == CommandResult { exit_code: 2, stderr: "enrich: {message}\n" }
+  })
+}
+
 test "the controller ends when the log's reader goes away" with scenarios {
   with_feeds(header + lean, header + lean, () => {
-    process = start_command("plant.json feeds --tank 1000")
+    process = start_command("plant.json {feeds} --tank 1000")
     process.close_output()
     expect process.wait_for_exit(1m) == 141
   })

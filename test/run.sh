@@ -26,18 +26,18 @@ END
 mkdir feeds
 printf 'flow,methane,carbon_dioxide,nitrogen,oxygen\r\n600,96,2,1.5,0.5\r\n' > feeds/north.csv
 
-expect_exit 0 "$PROGRAM" plant.json feeds --tank 1000
+expect_exit 0 "$PROGRAM" plant.json feeds/north.csv --tank 1000
 expect_text out 'north line 2: granted 431 g'
 expect_text out 'end: 569 g in the tank'
 
-expect_exit 1 "$PROGRAM" plant.json missing --tank 1000
+expect_exit 1 "$PROGRAM" plant.json missing/north.csv --tank 1000
 expect_text out 'north: stopped: "missing/north.csv": no such file or folder'
 
-expect_exit 2 "$PROGRAM" missing feeds --tank 1000
+expect_exit 2 "$PROGRAM" missing feeds/north.csv --tank 1000
 expect_text err 'no such file or folder'
 
 if [ -e /dev/full ]; then
-  expect_exit 3 sh -c '"$PROGRAM" plant.json feeds --tank 1000 > /dev/full'
+  expect_exit 3 sh -c '"$PROGRAM" plant.json feeds/north.csv --tank 1000 > /dev/full'
   expect_text err "the log can't be written"
 fi
 

@@ -1,0 +1,50 @@
+#!/bin/sh
+# Feeds two skids through named pipes. Each reading has to be answered as it arrives, however long
+# the other skid's feed stays silent.
+set -eu
+
+header=flow,methane,carbon_dioxide,nitrogen,oxygen
+
+wait_for_log() {
+  for _ in $(seq 200); do
+    if grep -qF -- "$1" log; then return; fi
+    sleep 0.1
+  done
+  echo "expected '$1' in the log, but got: $(cat log)"
+  exit 1
+}
+
+cat > plant.json <<END
+{"reserve_grams": 500, "period_seconds": 60, "skids": [
+  {"name": "north", "band": {"floor": 37.5, "ceiling": 39}, "max_draw_grams": 900},
+  {"name": "south", "band": {"floor": 37, "ceiling": 37.6}, "max_draw_grams": 400}
+]}
+END
+mkdir feeds
+mkfifo feeds/north.csv feeds/south.csv
+: > log
+"$PROGRAM" plant.json feeds/*.csv --tank 1200 > log &
+controller=$!
+trap 'kill "$controller"' EXIT
+wait_for_log 'start: 1200 g'
+
+# Nobody has opened north's pipe yet.
+exec 4<> feeds/south.csv
+printf '%s\n600,96,2,1.5,0.5\n' "$header" >&4
+wait_for_log 'south line 2: granted 264 g'
+
+# South is in the middle of a line.
+printf '600,96' >&4
+exec 3<> feeds/north.csv
+printf '%s\n600,96,2,1.5,0.5\n' "$header" >&3
+wait_for_log 'north line 2: granted 431 g'
+exec 3>&-
+
+# North's feed has ended.
+printf ',2,1.5,0.5\n' >&4
+wait_for_log 'south line 3: refused: needs 264 g, but the tank has 5 g above its reserve'
+exec 4>&-
+
+wait_for_log 'end: 505 g in the tank'
+trap - EXIT
+wait "$controller"
