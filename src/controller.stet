@@ -48,6 +48,12 @@ fn run_skid(skid: Skid, seconds: Seconds, feed_path: Path) -> Bool {
     return false
   }
 
+  if line_number == 0 {
+    log("{skid.name}: stopped: its feed was empty")
+    return false
+  }
+
+  log("{skid.name}: stopped: its feed has ended")
   is_sound
 }
 

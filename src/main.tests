@@ -44,6 +44,8 @@ test "skids take turns at the tank until it's down to its reserve" with scenario
       "south line 2: granted 264 g: 36.195 to 37.001 MJ/m3, leaving 764 g in the tank",
       "north line 3: refused: needs 431 g, but the tank has 264 g above its reserve",
       "south line 3: granted 264 g: 36.195 to 37.001 MJ/m3, leaving 500 g in the tank",
+      "north: stopped: its feed has ended",
+      "south: stopped: its feed has ended",
       "end: 500 g in the tank",
     ]
   })
@@ -56,6 +58,7 @@ test "a bad reading is refused, and its skid goes on" with scenarios {
     expect entries_of("north", result) == [
       "north line 2: refused: bad reading: a quote isn't closed",
       "north line 4: granted 0 g: the gas is already in band at 37.704 MJ/m3",
+      "north: stopped: its feed has ended",
     ]
   })
 }
@@ -66,6 +69,14 @@ test "a feed with no header stops only its own skid" with scenarios {
     expect result.exit_code == 1
     expect entries_of("north", result) == ["north: stopped: the first line must be {header.trim()}"]
     expect entries(result).last() == "end: 736 g in the tank"
+  })
+}
+
+test "an empty feed is reported" with scenarios {
+  with_feeds("", header + lean, () => {
+    result = run_command("plant.json {feeds} --tank 1000")
+    expect result.exit_code == 1
+    expect entries_of("north", result) == ["north: stopped: its feed was empty"]
   })
 }
 

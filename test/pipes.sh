@@ -39,8 +39,8 @@ exec 3<> feeds/north.csv
 printf '%s\n600,96,2,1.5,0.5\n' "$header" >&3
 wait_for_log 'north line 2: granted 431 g'
 exec 3>&-
+wait_for_log 'north: stopped: its feed has ended'
 
-# North's feed has ended.
 printf ',2,1.5,0.5\n' >&4
 wait_for_log 'south line 3: refused: needs 264 g, but the tank has 5 g above its reserve'
 exec 4>&-
