@@ -12,6 +12,8 @@ const header = "flow,methane,carbon_dioxide,nitrogen,oxygen\n"
 
 // A minute of this gas needs 431 g in the north skid, and 264 g in the south one.
 const lean = "600,96,2,1.5,0.5\n"
+const north_mix = "CH4 93.83%, C3H8 2.26%, CO2 1.95%, N2 1.47%, O2 0.49%"
+const south_mix = "CH4 94.66%, C3H8 1.40%, CO2 1.97%, N2 1.48%, O2 0.49%"
 
 const feeds = "feeds/south.csv feeds/north.csv"
 
@@ -40,10 +42,10 @@ test "skids take turns at the tank until it's down to its reserve" with scenario
     expect result.exit_code == 0 and result.stderr == ""
     expect entries(result) == [
       "start: 1459 g in the tank, with a reserve of 500 g",
-      "north line 2: granted 431 g: 36.195 to 37.500 MJ/m3, leaving 1028 g in the tank",
-      "south line 2: granted 264 g: 36.195 to 37.001 MJ/m3, leaving 764 g in the tank",
+      "north line 2: granted 431 g: 36.195 to 37.500 MJ/m3 ({north_mix}), leaving 1028 g in the tank",
+      "south line 2: granted 264 g: 36.195 to 37.001 MJ/m3 ({south_mix}), leaving 764 g in the tank",
       "north line 3: refused: needs 431 g, but the tank has 264 g above its reserve",
-      "south line 3: granted 264 g: 36.195 to 37.001 MJ/m3, leaving 500 g in the tank",
+      "south line 3: granted 264 g: 36.195 to 37.001 MJ/m3 ({south_mix}), leaving 500 g in the tank",
       "north: stopped: its feed has ended",
       "south: stopped: its feed has ended",
       "end: 500 g in the tank",

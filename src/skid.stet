@@ -1,4 +1,5 @@
 // What a skid does with each batch of its gas.
+import ./composition { Composition }
 import ./dosing { Obstacle, lands_in }
 import ./gas { Batch, Grams }
 import ./plant { Skid }
@@ -49,7 +50,8 @@ pub fn describe(outcome: Outcome, batch: Batch) -> Text {
     :granted(grams, level) => {
       before = batch.blend(0).rounded(:floor)
       after = batch.blend(grams).rounded(:floor)
-      "granted {grams} g: {before} to {after} MJ/m3, leaving {level} g in the tank"
+      mix = Composition.of_blend(batch, grams).describe()
+      "granted {grams} g: {before} to {after} MJ/m3 ({mix}), leaving {level} g in the tank"
     }
     :tank_too_low(needed, spare) =>
       "refused: needs {needed} g, but the tank has {spare} g above its reserve"

@@ -13,9 +13,12 @@ fn logged(flow: Flow, methane: Percent) -> Text {
 
 test "a skid is granted what it needs until the tank can't spare it all"
     with Tank = Contents(1000, 500) {
-  expect logged(600, 96) == "granted 264 g: 36.195 to 37.001 MJ/m3, leaving 736 g in the tank"
+  mix = "CH4 94.66%, C3H8 1.40%, CO2 3.94%, N2 0.00%, O2 0.00%"
+  expect logged(600, 96)
+    == "granted 264 g: 36.195 to 37.001 MJ/m3 ({mix}), leaving 736 g in the tank"
   expect logged(600, 96) == "refused: needs 264 g, but the tank has 236 g above its reserve"
-  expect logged(300, 96) == "granted 132 g: 36.195 to 37.001 MJ/m3, leaving 604 g in the tank"
+  expect logged(300, 96)
+    == "granted 132 g: 36.195 to 37.001 MJ/m3 ({mix}), leaving 604 g in the tank"
   expect Tank.gauge().level == 604
 }
 
