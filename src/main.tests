@@ -127,3 +127,78 @@ test "the controller ends when the log's reader goes away" with scenarios {
     expect process.wait_for_exit(1m) == 141
   })
 }
+
+// The model below is written from the spec, and calls none of the program's code.
+type SmallFlow = Int where 0 <= it <= 500
+type RichMethane = Int where 93 <= it <= 100
+data Sample { flow: SmallFlow, methane: RichMethane }
+type Samples = List<Sample> where it.size <= 5
+type Level = Int where 0 <= it <= 2000
+
+// The skids of `two_skids`, with their bands in kJ/m3.
+table ModelSkid | floor: Int | ceiling: Int | max_draw: Int {
+  north         | 37_500     | 39_000       | 900
+  south         | 37_000     | 37_600       | 400
+}
+
+// Tries each amount that the skid may draw, and returns the first that lands in its band.
+fn model_dose(skid: ModelSkid, sample: Sample) -> Int? {
+  gas_value = F64(sample.methane) * 377.04
+  gas_m3 = F64(sample.flow) / 60
+  for grams in 0..=skid.max_draw {
+    propane_m3 = F64(grams) / 1865
+    value = if grams == 0 {
+      gas_value
+    } else {
+      (gas_m3 * gas_value + propane_m3 * 93_936) / (gas_m3 + propane_m3)
+    }
+
+    if F64(skid.floor) <= value <= F64(skid.ceiling) { return grams }
+  }
+
+  none
+}
+
+fn feed_of(samples: [Sample]) -> Text {
+  header
+    + samples.map(sample => "{sample.flow},{sample.methane},0,{100 - sample.methane},0\n").join("")
+}
+
+// Replays a log against the model: each reading is answered once, in turn, as the tank then stood.
+fn audit(log: [Text], samples: [Samples; 2], start: Int) {
+  var level = start, answered = [0, 0]
+  for entry in log.filter(entry => entry.contains(" line ")) {
+    skid = ModelSkid.from_name(entry.cut(' ').0) else panic("an entry begins with its skid")
+    position = answered[Int(skid)]
+    answered[Int(skid)] += 1
+    source = "{skid.name} line {position + 2}"
+    if model_dose(skid, samples[Int(skid)][position]) is some(grams)
+        and (grams == 0 or level - grams >= 500) {
+      level -= grams
+      expect entry.starts_with("{source}: granted {grams} g:")
+      expect grams == 0 or entry.ends_with("leaving {level} g in the tank")
+    } else {
+      expect entry.starts_with("{source}: refused: ")
+    }
+  }
+
+  expect answered == [samples[0].size, samples[1].size]
+  expect log.last() == "end: {level} g in the tank"
+}
+
+test "the log agrees with a simple model" (samples: [Samples; 2], start: Level) with scenarios {
+  with_feeds(feed_of(samples[0]), feed_of(samples[1]), () => {
+    result = run_command("plant.json {feeds} --tank {start}")
+    expect result.exit_code == 0
+    audit(entries(result), samples, start)
+  })
+}
+
+test "the log agrees with the model in any order of the skids' tasks" with scenarios {
+  samples: Samples = [96, 99, 93, 100, 98].map(methane => Sample { flow: 500, methane })
+  with_feeds(feed_of(samples), feed_of(samples), () => simulate(only: [], () => {
+    result = run_command("plant.json {feeds} --tank 1400")
+    expect result.exit_code == 0
+    audit(entries(result), [samples, samples], 1400)
+  }))
+}
