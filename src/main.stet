@@ -5,6 +5,12 @@ import system
 import ./controller
 import ./gas { Grams }
 import ./plant { Skid }
+import ./skid { enrich }
+import ./tank { Tank }
+
+// Propane leaves the tank in only one way, so the claims along that way cover every grant.
+claim never uses Tank.withdraw except [tank.request]
+claim never uses tank.request except [enrich]
 
 // Shares one tank of propane among a plant's skids, and logs each grant and refusal.
 data Options {
