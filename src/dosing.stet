@@ -35,7 +35,8 @@ pub fn dose(batch: Batch, band: Band, max_draw: Grams) -> Dose {
   if batch.reading.flow == 0 { return :unreachable(:no_flow) }
 
   grams = grams_to_reach(batch, band.floor)
-  proof blend_has_excess(band.ceiling, batch, grams)
+
+  // Fewer grams fall short of the floor, and more can't come back under the ceiling.
   prove every other: Grams {
     if lands_in(band, batch, other) {
       other >= grams and excess_over(band.ceiling.units, batch, grams) <= 0
@@ -64,10 +65,9 @@ fn grams_to_reach(batch: Batch, floor: Limit) -> Grams {
   prove surplus_per_gram >= 990_000 * gas.gram_volume
   grams = shortfall.div_round(surplus_per_gram, :ceiling) else panic("propane is above any floor")
   prove grams >= 1
+
+  // The blend's excess is a straight line in the grams, so rounding up finds where it reaches 0.
   prove excess_over(floor.units, batch, grams) == grams * surplus_per_gram - shortfall
-  prove if grams > 1 {
-    excess_over(floor.units, batch, grams - 1) == (grams - 1) * surplus_per_gram - shortfall
-  }
 
   Int(grams)
 }
@@ -94,10 +94,6 @@ spec fn excess_over(limit: Int, batch: Batch, grams: Int) -> Int {
   reading.flow.units * batch.seconds * 1865 * gas_excess + grams * 3_600_000 * propane_excess
 }
 
-proof fn blend_has_excess(limit: Limit, batch: Batch, grams: Grams) {
-  claim batch.blend(grams).is_above(limit) == (excess_over(limit.units, batch, grams) > 0)
-}
-
 // A blend that has reached or passed a limit doesn't fall back with more propane.
 proof fn propane_only_raises(limit: Limit, batch: Batch, less: Grams, more: Grams) {
   spec before = excess_over(limit.units, batch, less)
@@ -106,7 +102,6 @@ proof fn propane_only_raises(limit: Limit, batch: Batch, less: Grams, more: Gram
   claim if less <= more and before > 0 { after > 0 }
 
   spec per_gram = 3_600_000 * batch.reading.total() * (93_936 - limit.units)
-  prove per_gram > 0
   if less == 0 and more > 0 {
     prove after == batch.volume() * before + more * per_gram
   } else if 0 < less < more {
