@@ -20,3 +20,20 @@
 5. A skid never asks for more than its maximum draw.
 6. A skid whose gas already meets its band asks for zero.
 7. The log has every grant and every refusal, with its reason, in the order that the tank saw them.
+
+## Other rules
+- Methane gives 37.704 MJ/m3, and propane 93.936 MJ/m3 at 1,865 g/m3. The other gases don't burn.
+- A band includes both of its ends, which have up to 3 decimal places and lie below propane's value.
+- A flow has up to 3 decimal places and is at most 1,000,000 m3/h. A period is 1 to 86,400 seconds.
+- Percentages have up to 4 decimal places and must add up to between 99 and 101. Each counts as its
+  share of that total.
+- Gas above its ceiling is refused, as is lean gas that isn't flowing, or that whole grams can only
+  take from below its band to above it.
+- A request for zero is always granted, even by a tank that started below its reserve.
+- A bad reading is refused and its skid goes on. A feed that can't be read, is empty or has the wrong
+  header stops only its own skid. Blank lines after the header are skipped.
+- Readings are answered as they arrive, with no wait between periods. Skids with a backlog take turns.
+- Every skid has exactly one feed, and a name made of lower-case letters, digits, - and _.
+- Every setting is required, and an unknown one is an error. Settings are read once, at the start.
+- Nothing more is granted while the log's reader is stalled, or once the log can't be written.
+- The log rounds heating values down to 3 places, or up for gas that's above its band.
