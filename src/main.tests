@@ -1,5 +1,6 @@
 // These tests run the real main on a simulated machine.
 import server/scenarios { CommandResult, run_command, start_command, write_file }
+import ./model { ModelPlant, ModelSkid, Sample, header }
 
 const two_skids = """
   \{"reserve_grams": 500, "period_seconds": 60, "skids": [
@@ -7,8 +8,6 @@ const two_skids = """
     \{"name": "south", "band": \{"floor": 37, "ceiling": 37.6}, "max_draw_grams": 400}
   ]}
   """
-
-const header = "flow,methane,carbon_dioxide,nitrogen,oxygen\n"
 
 // A minute of this gas needs 431 g in the north skid, and 264 g in the south one.
 const lean = "600,96,2,1.5,0.5\n"
@@ -26,10 +25,7 @@ fn with_feeds(north: Str, south: Str, scene: fn()) {
   )
 }
 
-// The log's lines, without their times.
-fn entries(result: CommandResult) -> List<Text> {
-  result.stdout.lines().map(line => Text(line.cut(' ').1 else ""))
-}
+fn entries(result: CommandResult) -> List<Text> { model.entries_in(result.stdout) }
 
 // The entries of one skid.
 fn entries_of(name: Str, result: CommandResult) -> List<Text> {
@@ -128,77 +124,128 @@ test "the controller ends when the log's reader goes away" with scenarios {
   })
 }
 
-// The model below is written from the spec, and calls none of the program's code.
+// Runs the plant, audits its log against the model, and returns that log.
+fn run_audited(plant: ModelPlant) -> List<Text> {
+  write_file("plant.json", model.settings_of(plant))
+  for skid in plant.skids { write_file("{skid.name}.csv", model.feed_of(skid)) }
+
+  // The feeds are named in the opposite order to the skids.
+  names = plant.skids.reversed().map(skid => "{skid.name}.csv").join(" ")
+  result = run_command("plant.json {names} --tank {plant.level}")
+  expect result.exit_code == 0
+  model.audit(entries(result), plant)
+  entries(result)
+}
+
 type SmallFlow = Int where 0 <= it <= 500
 type RichMethane = Int where 93 <= it <= 100
-data Sample { flow: SmallFlow, methane: RichMethane }
-type Samples = List<Sample> where it.size <= 5
+type Samples = List<(SmallFlow, RichMethane)> where it.size <= 5
 type Level = Int where 0 <= it <= 2000
 
-// The skids of `two_skids`, with their bands in kJ/m3.
-table ModelSkid | floor: Int | ceiling: Int | max_draw: Int {
-  north         | 37_500     | 39_000       | 900
-  south         | 37_000     | 37_600       | 400
+fn with_nitrogen(samples: [(SmallFlow, RichMethane)]) -> List<Sample> {
+  samples.map(((flow, methane)) => Sample { flow, methane, nitrogen: 100 - methane })
 }
 
-// Tries each amount that the skid may draw, and returns the first that lands in its band.
-fn model_dose(skid: ModelSkid, sample: Sample) -> Int? {
-  gas_value = F64(sample.methane) * 377.04
-  gas_m3 = F64(sample.flow) / 60
-  for grams in 0..=skid.max_draw {
-    propane_m3 = F64(grams) / 1865
-    value = if grams == 0 {
-      gas_value
-    } else {
-      (gas_m3 * gas_value + propane_m3 * 93_936) / (gas_m3 + propane_m3)
-    }
-
-    if F64(skid.floor) <= value <= F64(skid.ceiling) { return grams }
+// The plant of `two_skids`.
+fn two_model_skids(north: Samples, south: Samples, level: Int) -> ModelPlant {
+  ModelPlant {
+    level,
+    reserve: 500,
+    period: 60,
+    skids: [
+      ModelSkid {
+        name: "north",
+        floor: 37_500,
+        ceiling: 39_000,
+        max_draw: 900,
+        samples: with_nitrogen(north),
+      },
+      ModelSkid {
+        name: "south",
+        floor: 37_000,
+        ceiling: 37_600,
+        max_draw: 400,
+        samples: with_nitrogen(south),
+      },
+    ],
   }
-
-  none
-}
-
-fn feed_of(samples: [Sample]) -> Text {
-  header
-    + samples.map(sample => "{sample.flow},{sample.methane},0,{100 - sample.methane},0\n").join("")
-}
-
-// Replays a log against the model: each reading is answered once, in turn, as the tank then stood.
-fn audit(log: [Text], samples: [Samples; 2], start: Int) {
-  var level = start, answered = [0, 0]
-  for entry in log.filter(entry => entry.contains(" line ")) {
-    skid = ModelSkid.from_name(entry.cut(' ').0) else panic("an entry begins with its skid")
-    position = answered[Int(skid)]
-    answered[Int(skid)] += 1
-    source = "{skid.name} line {position + 2}"
-    if model_dose(skid, samples[Int(skid)][position]) is some(grams)
-        and (grams == 0 or level - grams >= 500) {
-      level -= grams
-      expect entry.starts_with("{source}: granted {grams} g:")
-      expect grams == 0 or entry.ends_with("leaving {level} g in the tank")
-    } else {
-      expect entry.starts_with("{source}: refused: ")
-    }
-  }
-
-  expect answered == [samples[0].size, samples[1].size]
-  expect log.last() == "end: {level} g in the tank"
 }
 
 test "the log agrees with a simple model" (samples: [Samples; 2], start: Level) with scenarios {
-  with_feeds(feed_of(samples[0]), feed_of(samples[1]), () => {
-    result = run_command("plant.json {feeds} --tank {start}")
-    expect result.exit_code == 0
-    audit(entries(result), samples, start)
+  scenarios.run(main, autostart: false, () => {
+    _ = run_audited(two_model_skids(samples[0], samples[1], start))
   })
 }
 
 test "the log agrees with the model in any order of the skids' tasks" with scenarios {
-  samples: Samples = [96, 99, 93, 100, 98].map(methane => Sample { flow: 500, methane })
-  with_feeds(feed_of(samples), feed_of(samples), () => simulate(only: [], () => {
-    result = run_command("plant.json {feeds} --tank 1400")
-    expect result.exit_code == 0
-    audit(entries(result), [samples, samples], 1400)
+  samples: Samples = [(500, 96), (500, 99), (500, 93), (500, 100), (500, 98)]
+  scenarios.run(main, autostart: false, () => simulate(only: [], () => {
+    _ = run_audited(two_model_skids(samples, samples, 1400))
   }))
+}
+
+test "every kind of answer has the right figures, whatever the period" with scenarios {
+  period = each(1, 7, 3600, 86_400)
+  samples = with_nitrogen([(500, 96), (500, 99), (0, 96), (500, 100), (500, 93), (400, 95)])
+  plant = ModelPlant {
+    level: 19 * period,
+    reserve: 3 * period,
+    period,
+    skids: [
+      ModelSkid { name: "north", floor: 37_500, ceiling: 39_000, max_draw: 15 * period, samples },
+      ModelSkid { name: "south", floor: 37_000, ceiling: 37_600, max_draw: 7 * period, samples },
+      ModelSkid { name: "west", floor: 37_400, ceiling: 37_400, max_draw: 9 * period, samples },
+    ],
+  }
+
+  scenarios.run(main, autostart: false, () => {
+    log = run_audited(plant).join("\n")
+    for kind in [
+      "leaving", "already in band", "above its band", "no gas", "overshoots", "maximum draw",
+      "above its reserve",
+    ] {
+      expect log.contains(kind)
+    }
+  })
+}
+
+// Amounts are drawn for each second of the period, so that they're near what the skids need.
+type Rate = Int where 0 <= it <= 40
+type Floor = Int where 35_000 <= it <= 38_000
+type Width = Int where 0 <= it <= 2000
+type Period = Int where 1 <= it <= 86_400
+type Trace = Int where 0 <= it <= 3
+type Total = Int where 99 <= it <= 101
+data DrawnSample { flow: SmallFlow, inert: [Trace; 3], total: Total }
+type DrawnSamples = List<DrawnSample> where it.size <= 5
+data DrawnSkid { floor: Floor, width: Width, max_rate: Rate, samples: DrawnSamples }
+
+test "the log agrees with the model for any settings" (
+  period: Period,
+  level_rate: Rate,
+  reserve_rate: Rate,
+  drawn: [DrawnSkid; 3],
+) with scenarios {
+  skids = [0, 1, 2].map(i => ModelSkid {
+    name: ["west", "north", "south"][i],
+    floor: drawn[i].floor,
+    ceiling: drawn[i].floor + drawn[i].width,
+    max_draw: drawn[i].max_rate * period,
+    samples: drawn[i].samples.map(sample => Sample {
+      flow: sample.flow,
+      methane: sample.total - sample.inert.sum(),
+      carbon_dioxide: sample.inert[0],
+      nitrogen: sample.inert[1],
+      oxygen: sample.inert[2],
+    }),
+  })
+
+  plant = ModelPlant {
+    level: 2 * level_rate * period,
+    reserve: reserve_rate * period,
+    period,
+    skids,
+  }
+
+  scenarios.run(main, autostart: false, () => { _ = run_audited(plant) })
 }

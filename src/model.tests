@@ -1,0 +1,148 @@
+// A model of the whole log. It's written from the spec and NOTES.md, and calls none of the
+// program's code.
+
+pub const header = "flow,methane,carbon_dioxide,nitrogen,oxygen\n"
+
+// The flow is in m3/h, and the gases are in percent.
+pub data Sample { flow: Int, methane: Int, carbon_dioxide: Int = 0, nitrogen: Int, oxygen: Int = 0 }
+
+// The band is in kJ/m3.
+pub data ModelSkid { name: Text, floor: Int, ceiling: Int, max_draw: Int, samples: List<Sample> }
+
+pub data ModelPlant { level: Int, reserve: Int, period: Int, skids: List<ModelSkid> }
+
+fn in_megajoules(kilojoules: Int) -> Text {
+  "{kilojoules / 1000}.{(kilojoules % 1000).zero_pad(3)}"
+}
+
+pub fn settings_of(plant: ModelPlant) -> Text {
+  skids = plant.skids.map(skid => {
+    band = "\{\"floor\": {in_megajoules(skid.floor)}, \"ceiling\": {in_megajoules(skid.ceiling)}}"
+    "\{\"name\": \"{skid.name}\", \"band\": {band}, \"max_draw_grams\": {skid.max_draw}}"
+  })
+
+  "\{\"reserve_grams\": {plant.reserve}, \"period_seconds\": {plant.period}, "
+    + "\"skids\": [{skids.join(", ")}]}"
+}
+
+pub fn feed_of(skid: ModelSkid) -> Text {
+  lines = skid.samples.map(sample => {
+    "{sample.flow},{sample.methane},{sample.carbon_dioxide},{sample.nitrogen},{sample.oxygen}\n"
+  })
+
+  header + lines.join("")
+}
+
+// The log's lines, without their times.
+pub fn entries_in(log: Str) -> List<Text> { log.lines().map(line => Text(line.cut(' ').1 else "")) }
+
+// The volumes of CH4, C3H8, CO2, N2 and O2 in a blend, in a unit that makes them whole numbers.
+fn volumes(sample: Sample, period: Int, grams: Int) -> List<Int> {
+  total = sample.methane + sample.carbon_dioxide + sample.nitrogen + sample.oxygen
+  biogas = if grams == 0 { 1 } else { sample.flow * period * 1865 }
+  [
+    biogas * sample.methane,
+    grams * 3600 * total,
+    biogas * sample.carbon_dioxide,
+    biogas * sample.nitrogen,
+    biogas * sample.oxygen,
+  ]
+}
+
+// The blend's heating value in kJ/m3, rounded down and up.
+fn heating_value(sample: Sample, period: Int, grams: Int) -> (Int, Int) {
+  parts = volumes(sample, period, grams)
+  energy = parts[0] * 37_704 + parts[1] * 93_936
+  (energy / parts.sum(), energy.ceil_div(parts.sum()))
+}
+
+// Searches for the fewest grams that lift lean, flowing gas to the floor.
+fn fewest_grams(sample: Sample, period: Int, floor: Int) -> Int {
+  var too_few = 0, enough = 1 << 24
+  expect heating_value(sample, period, enough).0 >= floor
+  while enough - too_few > 1 {
+    middle = (too_few + enough) / 2
+    if heating_value(sample, period, middle).0 < floor { too_few = middle } else { enough = middle }
+  }
+
+  enough
+}
+
+// What the log should say of a reading, with no composition, and the grams that it should take.
+fn model_answer(plant: ModelPlant, skid: ModelSkid, sample: Sample, level: Int) -> (Text, Int) {
+  (lean, rounded_up) = heating_value(sample, plant.period, 0)
+  if rounded_up > skid.ceiling {
+    return ("refused: the gas is above its band at {in_megajoules(rounded_up)} MJ/m3", 0)
+  }
+
+  if lean >= skid.floor {
+    return ("granted 0 g: the gas is already in band at {in_megajoules(lean)} MJ/m3", 0)
+  }
+
+  if sample.flow == 0 { return ("refused: no gas is flowing", 0) }
+
+  grams = fewest_grams(sample, plant.period, skid.floor)
+  (enriched, at_most) = heating_value(sample, plant.period, grams)
+  if at_most > skid.ceiling {
+    return ("refused: {grams - 1} g falls short of the band, and {grams} g overshoots it", 0)
+  }
+
+  if grams > skid.max_draw {
+    return ("refused: needs {grams} g, which is over the skid's maximum draw", 0)
+  }
+
+  if level - grams < plant.reserve {
+    spare = max(level - plant.reserve, 0)
+    return ("refused: needs {grams} g, but the tank has {spare} g above its reserve", 0)
+  }
+
+  values = "{in_megajoules(lean)} to {in_megajoules(enriched)} MJ/m3"
+  ("granted {grams} g: {values} (), leaving {level - grams} g in the tank", grams)
+}
+
+// The log rounds each percentage to 2 places, and a tie may go either way.
+fn check_composition(logged: Str, parts: [Int]) {
+  shares = logged.split_text(", ").list()
+  expect shares.map(share => share.cut(' ').0) == ["CH4", "C3H8", "CO2", "N2", "O2"]
+  for i, share in shares {
+    percent = share.cut(' ').1?.strip_suffix("%")?.to_float() else panic("not a percentage")
+    expect (percent - 100 * F64(parts[i]) / F64(parts.sum())).abs() < 0.005 + 1e-9
+  }
+}
+
+// Replays the entries that answer readings. Each has to answer its skid's next reading, word for
+// word, as the tank then stood. Returns the level that they leave.
+pub fn audit_answers(log: [Text], plant: ModelPlant) -> Int {
+  var level = plant.level, answered = plant.skids.map(_ => 0)
+  for entry in log.filter(entry => entry.contains(" line ")) {
+    index = plant.skids.find_where(skid => skid.name == entry.cut(' ').0)
+      else panic("an entry begins with its skid")
+    skid = plant.skids[index]
+    sample = skid.samples[answered[index]]
+    answered[index] += 1
+    (answer, grams) = model_answer(plant, skid, sample, level)
+    level -= grams
+
+    composition = entry.cut('(').1?.cut(')').0 else ""
+    expect entry
+      == "{skid.name} line {answered[index] + 1}: {answer.replace("()", "({composition})")}"
+    if grams > 0 {
+      check_composition(composition, volumes(sample, plant.period, grams))
+    }
+  }
+
+  level
+}
+
+// Checks the log of a run that went to its end. It has to hold every entry, and no other.
+pub fn audit(log: [Text], plant: ModelPlant) {
+  expect log.first() == "start: {plant.level} g in the tank, with a reserve of {plant.reserve} g"
+  expect log.last() == "end: {audit_answers(log, plant)} g in the tank"
+  for skid in plant.skids {
+    expect log.count(entry => entry.starts_with("{skid.name} line ")) == skid.samples.size
+    expect log.last_where(entry => entry.starts_with(skid.name))
+      == "{skid.name}: stopped: its feed has ended"
+  }
+
+  expect log.size == 2 + plant.skids.sum(skid => skid.samples.size + 1)
+}
