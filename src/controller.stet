@@ -1,28 +1,29 @@
 // Runs each skid as its own task, and keeps the log.
 import io
+import semaphore { Semaphore }
 import tasks
-import time
 import ./feed
 import ./gas { Batch, Grams, Seconds }
+import ./logbook { LogLost, Turn, log }
 import ./plant { Plant, Skid }
 import ./skid as skids
 import ./tank { Contents, Tank }
-
-pub data LogLost {}
 
 // Runs until every feed has ended, and returns whether all of them were sound. `feeds` is in the
 // order of the skids. If the log can't be written, every skid stops, since nobody would hear of its
 // grants.
 pub fn run(plant: Plant, level: Grams, feeds: [Path]) -> Bool {
+  with Tank = Contents(level, plant.reserve_grams), Turn = Semaphore(1) { run_skids(plant, feeds) }
+}
+
+fn run_skids(plant: Plant, feeds: [Path]) -> Bool {
   require feeds.size == plant.skids.size
 
-  with Tank = Contents(level, plant.reserve_grams) {
-    log("start: {level} g in the tank, with a reserve of {plant.reserve_grams} g")
-    soundness =
-      tasks.map_index(feeds.size, i => run_skid(plant.skids[i], plant.period_seconds, feeds[i]))
-    log("end: {Tank.gauge().level} g in the tank")
-    soundness.all(is_sound => is_sound)
-  }
+  log("start: {Tank.gauge().level} g in the tank, with a reserve of {plant.reserve_grams} g")
+  soundness =
+    tasks.map_index(feeds.size, i => run_skid(plant.skids[i], plant.period_seconds, feeds[i]))
+  log("end: {Tank.gauge().level} g in the tank")
+  soundness.all(is_sound => is_sound)
 }
 
 // Returns whether the feed was sound. One that breaks stops only its own skid.
@@ -58,7 +59,6 @@ fn run_skid(skid: Skid, seconds: Seconds, feed_path: Path) -> Bool {
 }
 
 // Logs a grant or a refusal for one line of a feed, and returns whether it was a valid reading.
-// Nothing here may wait, or another skid's later grant could be logged before this one.
 fn answer(skid: Skid, seconds: Seconds, line_number: Int, line: [u8]) -> Bool {
   source = "{skid.name} line {line_number}"
   reading = feed.parse_reading(line) catch e {
@@ -67,11 +67,6 @@ fn answer(skid: Skid, seconds: Seconds, line_number: Int, line: [u8]) -> Bool {
   }
 
   batch = Batch { reading, seconds }
-  log("{source}: {skids.describe(skids.enrich(skid, batch), batch)}")
+  logbook.record(() => "{source}: {skids.describe(skids.enrich(skid, batch), batch)}")
   true
-}
-
-fn log(entry: Str) {
-  Console.print("{time.format_ms(Clock.now())} {entry}")
-  if Stdout.flush() is :failed(_) { fail LogLost {} }
 }

@@ -116,11 +116,12 @@ test "each skid must have exactly one feed" with scenarios {
   })
 }
 
-test "the controller ends when the log's reader goes away" with scenarios {
+test "the controller exits with 3, and says why, when the log's reader goes away" with scenarios {
   with_feeds(header + lean, header + lean, () => {
     process = start_command("plant.json {feeds} --tank 1000")
     process.close_output()
-    expect process.wait_for_exit(1m) == 141
+    expect process.wait_for_exit(1m) == 3
+    expect process.stderr() == "enrich: stopped, because the log can't be written\n"
   })
 }
 

@@ -1,0 +1,70 @@
+// These tests make trouble for the log, and watch the tank meanwhile.
+import system { FakeDisk }
+import ./model { ModelPlant, ModelSkid, Sample }
+
+// Three skids that all draw propane, until the tank is down to its reserve in their third round.
+fn busy_plant() -> ModelPlant {
+  samples = [96, 97, 95].map(methane => Sample { flow: 500, methane, nitrogen: 100 - methane })
+  skids = ["north", "south", "west"].map(name => {
+    ModelSkid { name, floor: 37_500, ceiling: 39_000, max_draw: 900, samples }
+  })
+
+  ModelPlant { level: 2000, reserve: 500, period: 40, skids }
+}
+
+// The start and the end, and each skid's three answers and its stop.
+const entry_count = 14
+
+// What the log's reader has been given.
+type Pages { entries: List<Text> = [], writes: Int = 0 }
+
+// Returns how many writes came before this one.
+fn Pages.begin_write(edit self) -> Int { replace(edit @writes, @writes + 1) }
+
+fn Pages.add(edit self, entries: List<Text>) { @entries += entries }
+
+fn Pages.all(self) -> List<Text> { @entries }
+
+shared port Received = Pages { begin_write, add, all }
+
+// A reader that takes an hour over one write.
+type TroubledReader { troubled_write: Int }
+
+TroubledReader is Stdout {
+  forward write, flush
+
+  fn write_unbuffered(self, data: [u8], _more_ms: Int) -> Stdout.write_unbuffered {
+    entries = model.entries_in(data.utf8_lossy())
+    if Received.begin_write() == @troubled_write {
+      _ = tasks.sleep(1h)
+
+      // The tank has given nothing beyond the entry that's being written.
+      expect Tank.gauge().level == model.audit_answers(Received.all() + entries, busy_plant())
+    }
+
+    Received.add(entries)
+    :done
+  }
+}
+
+with Fs, Disk, FileInfo, FileControl = FakeDisk.new(), Received = Pages {}
+with Tank = Contents(2000, 500)
+
+fn run_busy_plant(reader: TroubledReader) -> Bool {
+  skids = busy_plant().skids
+  for skid in skids {
+    Fs.files["{skid.name}.csv"] = model.feed_of(skid).into_bytes()
+  }
+
+  settings = plant.parse(model.settings_of(busy_plant()))
+  with Stdout = reader, Turn = Semaphore(1) {
+    run_skids(settings, ["north.csv", "south.csv", "west.csv"])
+  }
+}
+
+test "nothing more is granted while the log's reader is stalled, and the log keeps its order" {
+  reader = TroubledReader { troubled_write: each(0..entry_count) }
+  expect simulate(only: [], () => run_busy_plant(reader))
+  model.audit(Received.all(), busy_plant())
+  expect Received.all().size == entry_count
+}
