@@ -4,7 +4,7 @@ import semaphore { Semaphore }
 import tasks
 import ./feed
 import ./gas { Batch, Grams, Seconds }
-import ./logbook { LogLost, Turn, log }
+import ./logbook { Condition, LogLost, Logbook, Turn, log }
 import ./plant { Plant, Skid }
 import ./skid as skids
 import ./tank { Contents, Tank }
@@ -13,7 +13,9 @@ import ./tank { Contents, Tank }
 // order of the skids. If the log can't be written, every skid stops, since nobody would hear of its
 // grants.
 pub fn run(plant: Plant, level: Grams, feeds: [Path]) -> Bool {
-  with Tank = Contents(level, plant.reserve_grams), Turn = Semaphore(1) { run_skids(plant, feeds) }
+  with Tank = Contents(level, plant.reserve_grams), Turn = Semaphore(1), Logbook = Condition() {
+    run_skids(plant, feeds)
+  }
 }
 
 fn run_skids(plant: Plant, feeds: [Path]) -> Bool {

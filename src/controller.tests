@@ -1,5 +1,5 @@
 // These tests make trouble for the log, and watch the tank meanwhile.
-import system { FakeDisk }
+import system { FakeDisk, FsError }
 import ./model { ModelPlant, ModelSkid, Sample }
 
 // Three skids that all draw propane, until the tank is down to its reserve in their third round.
@@ -16,7 +16,7 @@ fn busy_plant() -> ModelPlant {
 const entry_count = 14
 
 // What the log's reader has been given.
-type Pages { entries: List<Text> = [], writes: Int = 0 }
+type Pages { entries: List<Text> = [], refused: List<Text> = [], writes: Int = 0 }
 
 // Returns how many writes came before this one.
 fn Pages.begin_write(edit self) -> Int { replace(edit @writes, @writes + 1) }
@@ -25,10 +25,15 @@ fn Pages.add(edit self, entries: List<Text>) { @entries += entries }
 
 fn Pages.all(self) -> List<Text> { @entries }
 
-shared port Received = Pages { begin_write, add, all }
+fn Pages.refuse(edit self, entries: List<Text>) { @refused += entries }
 
-// A reader that takes an hour over one write.
-type TroubledReader { troubled_write: Int }
+fn Pages.refusals(self) -> List<Text> { @refused }
+
+shared port Received = Pages { begin_write, add, all, refuse, refusals }
+
+// A reader that takes `delay` over one write, and then refuses it if there's a `failure`. It
+// accepts every other write, as a disk does once there's room again.
+type TroubledReader { troubled_write: Int, delay: Duration, failure: FsError? = none }
 
 TroubledReader is Stdout {
   forward write, flush
@@ -36,10 +41,14 @@ TroubledReader is Stdout {
   fn write_unbuffered(self, data: [u8], _more_ms: Int) -> Stdout.write_unbuffered {
     entries = model.entries_in(data.utf8_lossy())
     if Received.begin_write() == @troubled_write {
-      _ = tasks.sleep(1h)
+      _ = tasks.sleep(@delay)
 
       // The tank has given nothing beyond the entry that's being written.
       expect Tank.gauge().level == model.audit_answers(Received.all() + entries, busy_plant())
+      if @failure is some(reason) {
+        Received.refuse(entries)
+        return :failed(reason)
+      }
     }
 
     Received.add(entries)
@@ -57,14 +66,28 @@ fn run_busy_plant(reader: TroubledReader) -> Bool {
   }
 
   settings = plant.parse(model.settings_of(busy_plant()))
-  with Stdout = reader, Turn = Semaphore(1) {
+  with Stdout = reader, Turn = Semaphore(1), Logbook = Condition() {
     run_skids(settings, ["north.csv", "south.csv", "west.csv"])
   }
 }
 
 test "nothing more is granted while the log's reader is stalled, and the log keeps its order" {
-  reader = TroubledReader { troubled_write: each(0..entry_count) }
+  reader = TroubledReader { troubled_write: each(0..entry_count), delay: 1h }
   expect simulate(only: [], () => run_busy_plant(reader))
   model.audit(Received.all(), busy_plant())
   expect Received.all().size == entry_count
+}
+
+test "nothing more is granted or logged once an entry is lost" {
+  lost = each(0..entry_count)
+  reader = TroubledReader {
+    troubled_write: lost,
+    delay: each(0s, 1h),
+    failure: each(FsError.full, :closed),
+  }
+
+  simulate(only: [], () => { expect run_busy_plant(reader) fails LogLost {} })
+  expect Received.all().size == lost
+  expect Tank.gauge().level
+    == model.audit_answers(Received.all() + Received.refusals(), busy_plant())
 }

@@ -8,13 +8,34 @@ pub data LogLost {}
 // There's one permit, and tasks get it in the order that they asked.
 pub shared port Turn = Semaphore
 
+pub type Condition { has_gap: Bool = false }
+
+pub fn Condition.new() -> Condition { Condition {} }
+
+fn Condition.is_lost(self) -> Bool { @has_gap }
+
+fn Condition.mark_lost(edit self) { @has_gap = true }
+
+pub shared port Logbook = Condition { is_lost, mark_lost }
+
 pub fn log(entry: Str) { record(() => entry) }
 
 // Does `act` and logs the entry that it returns, all in one turn. A write waits for the log's
-// reader, and no other task acts meanwhile, so the entries are in the order of the acts.
+// reader, and no other task acts meanwhile, so the entries are in the order of the acts. Once an
+// entry has been lost, this fails without acting.
 pub fn record(act: nonblocking fn() -> Text) {
-  semaphore.with_permit(Turn, () => write(act())) catch _ { fail LogLost {} }
+  semaphore.with_permit(Turn, () => {
+    if Logbook.is_lost() { fail LogLost {} }
+    write(act())
+  }) catch _ {
+    fail LogLost {}
+  }
 }
 
 // A print would end the program without a word if the reader had gone, where this fails.
-fn write(entry: Str) { io.write_stdout("{time.format_ms(Clock.now())} {entry}\n") }
+fn write(entry: Str) {
+  io.write_stdout("{time.format_ms(Clock.now())} {entry}\n") catch _ {
+    Logbook.mark_lost()
+    fail LogLost {}
+  }
+}
