@@ -29,6 +29,9 @@ pub fn dose(batch: Batch, band: Band, max_draw: Grams) -> Dose {
     }
   }
 
+  claim if result is :ask(grams) { is_fewest(band, batch, grams) }
+  claim if result is :unreachable(obstacle) { is_true_of(obstacle, band, batch, max_draw) }
+
   unblended = batch.blend(0)
   if unblended.is_above(band.ceiling) { return :unreachable(:too_rich) }
   if not unblended.is_below(band.floor) { return :ask(0) }
@@ -77,6 +80,26 @@ fn grams_to_reach(batch: Batch, floor: Limit) -> Grams {
 pub spec fn lands_in(band: Band, batch: Batch, grams: Int) -> Bool {
   excess_over(band.floor.units, batch, grams) >= 0
     and excess_over(band.ceiling.units, batch, grams) <= 0
+}
+
+// Whether `grams` land in the band, and no fewer do.
+pub spec fn is_fewest(band: Band, batch: Batch, grams: Int) -> Bool {
+  lands_in(band, batch, grams) and every other: Grams {
+    if lands_in(band, batch, other) { grams <= other }
+  }
+}
+
+// Whether a refusal's reason and its figure are true.
+pub spec fn is_true_of(obstacle: Obstacle, band: Band, batch: Batch, max_draw: Int) -> Bool {
+  match obstacle {
+    :too_rich => excess_over(band.ceiling.units, batch, 0) > 0
+    :no_flow => batch.reading.flow == 0 and excess_over(band.floor.units, batch, 0) < 0
+    :overshoots(grams) => batch.reading.flow > 0
+      and grams >= 1
+      and excess_over(band.floor.units, batch, grams - 1) < 0
+      and excess_over(band.ceiling.units, batch, grams) > 0
+    :over_maximum(grams) => is_fewest(band, batch, grams) and grams > max_draw
+  }
 }
 
 // A positive multiple of how far the blend is above `limit`, which is in kJ/m3.

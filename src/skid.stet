@@ -1,6 +1,6 @@
 // What a skid does with each batch of its gas.
 import ./composition { Composition }
-import ./dosing { Obstacle, lands_in }
+import ./dosing { Obstacle, is_fewest, is_true_of, lands_in }
 import ./gas { Batch, Grams }
 import ./plant { Skid }
 import ./tank { Tank }
@@ -30,6 +30,18 @@ pub fn enrich(skid: Skid, batch: Batch) -> Outcome {
     if grams <= skid.max_draw_grams and lands_in(skid.band, batch, grams) {
       result is :granted(_, _) or (last Tank.gauge returned gauge and gauge.spare < grams)
     }
+  }
+
+  // No propane is wasted, and each reason and figure that the log is given is true.
+  claim match result {
+    :granted(grams, level) => is_fewest(skid.band, batch, grams)
+      and last Tank.gauge returned gauge
+      and level == gauge.level - grams
+    :unreachable(obstacle) => is_true_of(obstacle, skid.band, batch, skid.max_draw_grams)
+    :tank_too_low(needed, spare) => is_fewest(skid.band, batch, needed)
+      and spare < needed <= skid.max_draw_grams
+      and last Tank.gauge returned gauge
+      and spare == gauge.spare
   }
 
   match dosing.dose(batch, skid.band, skid.max_draw_grams) {

@@ -40,6 +40,10 @@ pub fn request(grams: Grams) -> Answer {
   claim before Tank.withdraw(taken) { taken == grams }
   claim Tank.withdraw.calls.size == if result is :granted(_) { 1 } else { 0 }
   claim last Tank.gauge returned gauge and (result is :granted(_)) == (grams <= gauge.spare)
+  claim last Tank.gauge returned gauge and match result {
+    :granted(level) => level == gauge.level - grams
+    :refused(spare) => spare == gauge.spare
+  }
 
   atomic Tank {
     gauge = Tank.gauge()
