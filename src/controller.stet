@@ -30,6 +30,15 @@ fn run_skids(plant: Plant, feeds: [Path]) -> Bool {
 
 // Returns whether the feed was sound. One that breaks stops only its own skid.
 fn run_skid(skid: Skid, seconds: Seconds, feed_path: Path) -> Bool {
+  // Each batch is the reading just taken from this feed, and is dosed with this skid's settings.
+  claim before io.reader(path) { path == feed_path }
+  claim before skids.enrich(dosed, batch) {
+    dosed == skid
+      and batch.seconds == seconds
+      and last feed.parse_reading returned reading
+      and batch.reading == reading
+  }
+
   var line_number = 0, is_sound = true
   io.reader(feed_path).each_line(line => {
     line_number += 1

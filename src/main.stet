@@ -6,11 +6,29 @@ import ./controller
 import ./gas { Grams }
 import ./plant { Skid }
 import ./skid { enrich }
-import ./tank { Tank }
+import ./tank { Contents, Tank }
 
 // Propane leaves the tank in only one way, so the claims along that way cover every grant.
 claim never uses Tank.withdraw except [tank.request]
 claim never uses tank.request except [enrich]
+claim never uses enrich except [controller.run_skid]
+
+// The tank is made once, with the operator's level and reserve.
+claim before Contents.new(level, reserve) {
+  not Contents.new called
+    and any cli.read<Options>(_, _, _, _, _) returned options { level == options.tank }
+    and any plant.parse(_) returned settings { reserve == settings.reserve_grams }
+}
+
+// Each skid runs with its own settings and feed, and the plant's period.
+claim before controller.run_skid(skid, seconds, path) {
+  any plant.parse(_) returned settings {
+    settings.skids.has(skid) and seconds == settings.period_seconds
+  }
+    and any cli.read<Options>(_, _, _, _, _) returned options {
+      is_feed_called("{skid.name}.csv", options.feeds, path)
+    }
+}
 
 // Shares one tank of propane among a plant's skids, and logs each grant and refusal.
 data Options {
@@ -23,10 +41,24 @@ Options is cli.Cli { plant as "PLANT", feeds as "FEED", tank as "--tank GRAMS" }
 
 data WrongFeeds { reason: Text }
 
+// Whether `path` is one of the feeds, and its file is called `name`.
+spec fn is_feed_called(name: Str, feeds: [cli.File], path: Path) -> Bool {
+  any feed in feeds {
+    feed.path() == path and (feed.text() == name or feed.text().ends_with("/{name}"))
+  }
+}
+
 // Pairs feeds with skids by name, so that the order of the arguments can't cross two skids' gas.
 fn feed_paths(skids: [Skid], feeds: [cli.File]) -> List<Path> {
+  claim if succeeds {
+    result.size == skids.size
+      and every i in 0..skids.size { is_feed_called("{skids[i].name}.csv", feeds, result[i]) }
+  }
+
   var unpaired = Map<Text, Path>()
   for feed in feeds {
+    invariant every name, path in unpaired { is_feed_called(name, feeds, path) }
+
     (before, after) = feed.text().cut_last('/')
     name = after else before
     if unpaired.has(name) { fail WrongFeeds { reason: "two feeds are called {name}" } }
@@ -34,7 +66,12 @@ fn feed_paths(skids: [Skid], feeds: [cli.File]) -> List<Path> {
   }
 
   var paths = List<Path>()
-  for skid in skids {
+  for done, skid in skids {
+    invariant every name, path in unpaired { is_feed_called(name, feeds, path) }
+
+    invariant paths.size == done
+      and every i in 0..done { is_feed_called("{skids[i].name}.csv", feeds, paths[i]) }
+
     name = "{skid.name}.csv"
     path = unpaired.swap_remove(name) else fail WrongFeeds { reason: "no feed is called {name}" }
     paths.push(path)
