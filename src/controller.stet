@@ -71,6 +71,24 @@ fn run_skid(skid: Skid, seconds: Seconds, feed_path: Path) -> Bool {
 
 // Logs a grant or a refusal for one line of a feed, and returns whether it was a valid reading.
 fn answer(skid: Skid, seconds: Seconds, line_number: Int, line: [u8]) -> Bool {
+  // A valid reading gets one request, whose entry is written in the same turn.
+  claim semaphore.with_permit.calls.size == 1
+  claim skids.enrich.calls.size <= 1
+  claim if succeeds and result { skids.enrich called }
+  claim if succeeds { io.write_stdout returned _ }
+  claim after skids.enrich(_, _) returned _ { logbook.write called }
+
+  // The entry names this skid and line, and describes the outcome that the request had.
+  claim before skids.describe(outcome, batch) {
+    last skids.enrich(_, dosed) returned answered and outcome == answered and batch == dosed
+  }
+
+  claim before logbook.write(entry) {
+    if skids.enrich called {
+      last skids.describe returned words and entry == "{skid.name} line {line_number}: {words}"
+    }
+  }
+
   source = "{skid.name} line {line_number}"
   reading = feed.parse_reading(line) catch e {
     log("{source}: refused: bad reading: {e.reason}")

@@ -9,12 +9,23 @@ pub data LogLost {}
 pub shared port Turn = Semaphore
 
 pub type Condition { has_gap: Bool = false }
+  claim every method {
+    if old @has_gap { @has_gap }
+  }
 
 pub fn Condition.new() -> Condition { Condition {} }
 
-fn Condition.is_lost(self) -> Bool { @has_gap }
+fn Condition.is_lost(self) -> Bool {
+  claim result == @has_gap
 
-fn Condition.mark_lost(edit self) { @has_gap = true }
+  @has_gap
+}
+
+fn Condition.mark_lost(edit self) {
+  claim @has_gap
+
+  @has_gap = true
+}
 
 pub shared port Logbook = Condition { is_lost, mark_lost }
 
@@ -34,6 +45,9 @@ pub fn record(act: nonblocking fn() -> Text) {
 
 // A print would end the program without a word if the reader had gone, where this fails.
 fn write(entry: Str) {
+  claim if succeeds { io.write_stdout returned _ } else { Logbook.mark_lost called }
+  claim before io.write_stdout(line) { line.ends_with(" {entry}\n") }
+
   io.write_stdout("{time.format_ms(Clock.now())} {entry}\n") catch _ {
     Logbook.mark_lost()
     fail LogLost {}

@@ -1,9 +1,11 @@
 // enrich PLANT FEED... --tank GRAMS
 import cli
 import io
+import semaphore { Semaphore }
 import system
 import ./controller
 import ./gas { Grams }
+import ./logbook
 import ./plant { Skid }
 import ./skid { enrich }
 import ./tank { Contents, Tank }
@@ -29,6 +31,20 @@ claim before controller.run_skid(skid, seconds, path) {
       is_feed_called("{skid.name}.csv", options.feeds, path)
     }
 }
+
+// A request or a write is made only in a turn, and only while no entry has been lost. Turns share
+// one permit, and `controller.answer` claims that a request and its entry are in the same turn.
+claim before Semaphore.new(permits) { permits == 1 and not Semaphore.new called }
+
+claim before enrich(_, _) inside semaphore.with_permit {
+  last logbook.Condition.is_lost returned false
+}
+
+claim before io.write_stdout(_) inside semaphore.with_permit {
+  last logbook.Condition.is_lost returned false
+}
+
+claim never uses Stdout except [logbook.write, cli.read, cli.report]
 
 // Shares one tank of propane among a plant's skids, and logs each grant and refusal.
 data Options {
