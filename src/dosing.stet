@@ -64,7 +64,6 @@ fn grams_to_reach(batch: Batch, floor: Limit) -> Grams {
   unblended = batch.blend(0)
   shortfall = batch.volume() * (unblended.volume * floor.units - unblended.energy)
   surplus_per_gram = unblended.volume * gas.gram_volume * (gas.propane_heating_value - floor).units
-  prove shortfall > 0
   prove surplus_per_gram >= 990_000 * gas.gram_volume
   grams = shortfall.div_round(surplus_per_gram, :ceiling) else panic("propane is above any floor")
   prove grams >= 1

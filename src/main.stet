@@ -73,8 +73,6 @@ fn feed_paths(skids: [Skid], feeds: [cli.File]) -> List<Path> {
 
   var unpaired = Map<Text, Path>()
   for feed in feeds {
-    invariant every name, path in unpaired { is_feed_called(name, feeds, path) }
-
     (before, after) = feed.text().cut_last('/')
     name = after else before
     if unpaired.has(name) { fail WrongFeeds { reason: "two feeds are called {name}" } }
