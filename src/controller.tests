@@ -1,4 +1,5 @@
 // These tests make trouble for the log, and watch the tank meanwhile.
+import sim
 import system { FakeDisk, FsError }
 import ./model { ModelPlant, ModelSkid, Sample }
 
@@ -90,4 +91,12 @@ test "nothing more is granted or logged once an entry is lost" {
   expect Received.all().size == lost
   expect Tank.gauge().level
     == model.audit_answers(Received.all() + Received.refusals(), busy_plant())
+}
+
+// A real write often finishes without letting other tasks run, so here none takes any time.
+test "skids with a backlog take turns, even if the log never makes them wait" {
+  sim.set_max_delay(0ms)
+  expect run_busy_plant(TroubledReader { troubled_write: entry_count, delay: 0s })
+  turns = Received.all().filter(entry => entry.contains(" line ")).map(entry => entry.cut(' ').0)
+  expect turns.join(" ") == "north south west north south west north south west"
 }
