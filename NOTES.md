@@ -11,6 +11,8 @@
   other constants in src/gas.stet.
 - **Who gets the last of the propane?** Whoever asks first. No skid has priority, and a small
   request can be granted after a large one was refused.
+- **Does a grant stand if its entry is lost?** A grant is taken and then logged. If that write fails,
+  the program stops, and the last level in the log can be above the tank's by that one grant.
 
 ## Rules that must always hold
 1. However the skids' requests interleave, no grant takes the tank below its reserve.
@@ -29,11 +31,14 @@
   share of that total.
 - Gas above its ceiling is refused, as is lean gas that isn't flowing, or that whole grams can only
   take from below its band to above it.
+- A refusal gives the first reason that applies: the gas is above its band, it isn't flowing, whole
+  grams overshoot, the amount is over the maximum draw, or the tank can't spare it.
 - A request for zero is always granted, even by a tank that started below its reserve.
 - A bad reading is refused and its skid goes on. A feed that can't be read, is empty or has the wrong
   header stops only its own skid. Blank lines after the header are skipped.
 - Readings are answered as they arrive, with no wait between periods. Skids with a backlog take turns.
 - Every skid has exactly one feed, and a name made of lower-case letters, digits, - and _.
 - Every setting is required, and an unknown one is an error. Settings are read once, at the start.
-- Nothing more is granted while the log's reader is stalled, or once the log can't be written.
+- Nothing more is granted while an entry is waiting for the log's reader, or once an entry couldn't be
+  written, even if the log could be written again. Entries that fit in a pipe's buffer don't wait.
 - The log rounds heating values down to 3 places, or up for gas that's above its band.

@@ -7,7 +7,7 @@ shared tank for that. Every grant and refusal goes to the log on standard output
     stet build
     tmp/main example/plant.json example/*.csv --tank 1200
 
-It prints this, with the time in UTC before each line:
+It prints this, with the time in UTC before each line, though the two skids may go in another order:
 
     start: 1200 g in the tank, with a reserve of 500 g
     north line 2: granted 431 g: 36.195 to 37.500 MJ/m3 (CH4 93.83%, C3H8 2.26%, CO2 1.95%, N2 1.47%, O2 0.49%), leaving 769 g in the tank
@@ -29,20 +29,38 @@ It prints this, with the time in UTC before each line:
 
 It ends when every feed has. It exits with 0 even if requests were refused, with 1 if a feed or a
 reading was unusable, with 2 if a setting was wrong and nothing ran, and with 3 if the log couldn't be
-written. [NOTES.md](NOTES.md) has the units, the limits and the open questions.
+written, as when its disk is full or its reader has gone. [NOTES.md](NOTES.md) has the units, the limits
+and the open questions.
 
 ## How sure it is
-**Proved,** in exact arithmetic, for every valid reading and setting:
+**Proved of each request,** in exact arithmetic, for every valid reading and setting:
 - A skid that gets a grant lands inside its band, as computed from the granted amount.
 - A skid asks for the fewest whole grams that land, never for more than its maximum, and for zero if
   its gas already meets its band.
 - A grant takes exactly its amount from the tank, once, and a refusal takes nothing.
 - A valid reading is refused only if no amount within the maximum lands in the band, or the tank
   can't spare that amount.
+- The reason for that refusal is true, and so are the grams that it needs, the grams that the tank can
+  spare and the level that a grant leaves. Putting them into words is only tested.
+
+**Proved of the whole program,** from the settings and readings as they were parsed:
+- The tank starts with the operator's level and reserve, and propane leaves it only by a skid's request.
+- A skid reads the feed that has its name. Each reading is dosed with that skid's band and maximum, and
+  the plant's period. That every skid runs, and answers each of its lines, is only tested.
+- A request and the write of its entry are made in one turn at a lock, and the entry describes that
+  request's outcome. That the lock admits one task at a time, which keeps the log in order and stops
+  grants while its reader is stalled, is only tested.
+- A failed write marks the log as lost for good, and each request and each write first finds that it
+  isn't marked.
 
 **Checked on every withdrawal:** that the tank can spare it, so no grant takes it below its reserve.
 A skid looks at the tank and withdraws in one atomic step, so that this check never stops the program.
 
-**Only tested:** that requests which race are answered as if made one at a time; reading the plant
-and the feeds, and pairing them; and the log's order, wording, heating values and compositions.
+**Only tested:**
+- Requests that race are answered as if made one at a time, and skids with a backlog take turns.
+- Parsing the command line, the plant and the feeds, and the exit codes.
+- The log's wording, heating values and compositions. Whole logs are compared with a separate model,
+  under generated settings and readings.
+- A whole run whose log stalls or fails, at each of its entries, and on a real pipe.
+
 The heating values and propane's density are taken as given.
