@@ -61,6 +61,18 @@ test "a bad reading is refused, and its skid goes on" with scenarios {
   })
 }
 
+// The whole line ends in 0.9. Without that, it still adds up to 99.1, and seems to need only 323 g.
+test "a reading that's cut short is refused" with scenarios {
+  with_feeds(header + "600,96,2,1.1,0", header, () => {
+    result = run_command("plant.json {feeds} --tank 1000")
+    expect entries_of("north", result) == [
+      "north line 2: refused: bad reading: the line has no newline, so it may be cut short",
+      "north: stopped: its feed has ended",
+    ]
+    expect result.exit_code == 1 and entries(result).last() == "end: 1000 g in the tank"
+  })
+}
+
 test "a feed with no header stops only its own skid" with scenarios {
   with_feeds(lean + lean, header + lean, () => {
     result = run_command("plant.json {feeds} --tank 1000")
