@@ -73,6 +73,23 @@ test "a reading that's cut short is refused" with scenarios {
   })
 }
 
+test "wherever a feed is cut, it gets the grants of its whole lines and no other" with scenarios {
+  text = header + "600.5,96,2,1.1,0.9\n72,97,1.25,1.5,\"0.25\"\n480,95,2,1,1.75\n"
+  whole = text.replace("\n", each("\n", "\r\n"))
+  arrived = whole[..each(header.size + 1..whole.size)]
+  with_feeds(whole, header, () => {
+    command = "plant.json {feeds} --tank 9000"
+    grants = entries(run_command(command)).filter(entry => entry.contains("granted"))
+    expect grants.size == 3
+
+    write_file("feeds/north.csv", arrived)
+    result = run_command(command)
+    expect entries(result).filter(entry => entry.contains("granted"))
+      == grants.first_items(arrived.count("\n") - 1)
+    expect result.exit_code == if arrived.ends_with("\n") { 0 } else { 1 }
+  })
+}
+
 test "a feed with no header stops only its own skid" with scenarios {
   with_feeds(lean + lean, header + lean, () => {
     result = run_command("plant.json {feeds} --tank 1000")
