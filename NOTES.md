@@ -13,6 +13,10 @@
   request can be granted after a large one was refused.
 - **Does a grant stand if its entry is lost?** A grant is taken and then logged. If that write fails,
   the program stops, and the last level in the log can be above the tank's by that one grant.
+- **May a feed's last line go without a newline?** Here it's refused, since a reading that was cut short
+  can still add up to 99% and get too little propane. So a file that's saved without a final newline
+  loses its last reading, and the log says why. Accepting it from files would spare those, but not
+  protect a file that's still being written.
 
 ## Rules that must always hold
 1. However the skids' requests interleave, no grant takes the tank below its reserve.
@@ -22,6 +26,7 @@
 5. A skid never asks for more than its maximum draw.
 6. A skid whose gas already meets its band asks for zero.
 7. The log has every grant and every refusal, with its reason, in the order that the tank saw them.
+8. A reading counts only once its line has ended.
 
 ## Other rules
 - Methane gives 37.704 MJ/m3, and propane 93.936 MJ/m3 at 1,865 g/m3. The other gases don't burn.

@@ -24,6 +24,7 @@ It prints this, with the time in UTC before each line, though the two skids may 
   draw for one reading.
 - **A feed** for each skid is called NAME.csv, like [example/north.csv](example/north.csv). It has
   that header, and then a reading on each line: the flow in m3/h, and the gas in percent by volume.
+  The last line needs its newline too, or it's refused as possibly cut short.
   For live readings, make it a named pipe and keep that open. A silent feed holds up no other skid.
 - **`--tank`** is the grams in the tank at the start. Nothing is saved, so give it afresh each run.
 

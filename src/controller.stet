@@ -4,6 +4,7 @@ import semaphore { Semaphore }
 import tasks
 import ./feed
 import ./gas { Batch, Grams, Seconds }
+import ./lines { Line }
 import ./logbook { Condition, LogLost, Logbook, Turn, log }
 import ./plant { Plant, Skid }
 import ./skid as skids
@@ -40,11 +41,11 @@ fn run_skid(skid: Skid, seconds: Seconds, feed_path: Path) -> Bool {
   }
 
   var line_number = 0, is_sound = true
-  io.reader(feed_path).each_line(line => {
+  lines.for_each(io.reader(feed_path), line => {
     line_number += 1
     if line_number == 1 {
       feed.check_header(line)
-    } else if not line.trim().is_empty() {
+    } else if not line.is_blank() {
       if not answer(skid, seconds, line_number, line) { is_sound = false }
 
       // A skid with a backlog mustn't empty the tank before the others have had a turn.
@@ -70,7 +71,7 @@ fn run_skid(skid: Skid, seconds: Seconds, feed_path: Path) -> Bool {
 }
 
 // Logs a grant or a refusal for one line of a feed, and returns whether it was a valid reading.
-fn answer(skid: Skid, seconds: Seconds, line_number: Int, line: [u8]) -> Bool {
+fn answer(skid: Skid, seconds: Seconds, line_number: Int, line: Line) -> Bool {
   // A valid reading gets one request, whose entry is written in the same turn.
   claim semaphore.with_permit.calls.size == 1
   claim skids.enrich.calls.size <= 1

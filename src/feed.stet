@@ -1,8 +1,8 @@
 // A skid's feed, which is CSV: a header, and then one reading on each line.
 import csv
 import ./gas { Reading }
+import ./lines { Line }
 
-// The order is fixed and the flow comes first, so that a line cut short can't understate the flow.
 const header = "flow,methane,carbon_dioxide,nitrogen,oxygen"
 
 pub data WrongHeader {}
@@ -13,15 +13,24 @@ WrongHeader is Shown {
 
 pub data BadReading { reason: Text }
 
-pub fn check_header(line: [u8]) {
-  cells = csv.rows(line.utf8_lossy(), ',') catch _ { fail WrongHeader {} }
+pub fn check_header(line: Line) {
+  bytes = match line {
+    :whole(bytes) | :unfinished(bytes) => bytes
+  }
+
+  cells = csv.rows(bytes.utf8_lossy(), ',') catch _ { fail WrongHeader {} }
   names = cells.first() else fail WrongHeader {}
   if names.map(name => name.trim()) != header.split(',').list() { fail WrongHeader {} }
 }
 
 // Each line is parsed by itself, so that a stray quote costs only its own reading.
-pub fn parse_reading(line: [u8]) -> Reading {
-  text = line.utf8() else fail BadReading { reason: "the line isn't UTF-8" }
+pub fn parse_reading(line: Line) -> Reading {
+  // Part of a line can look like a valid reading, but of other gas than the skid has.
+  claim if succeeds { line is :whole(_) }
+
+  :whole(bytes) = line
+    else fail BadReading { reason: "the line has no newline, so it may be cut short" }
+  text = bytes.utf8() else fail BadReading { reason: "the line isn't UTF-8" }
   readings = csv.decode<Reading>("{header}\n{text}", ',', csv.RecordOptions {
     trim_cells: true,
   }) catch e {

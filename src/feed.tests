@@ -1,22 +1,24 @@
 fn problem_with(line: [u8]) -> Text {
-  _ = parse_reading(line) catch e { return e.reason }
+  _ = parse_reading(:whole(line)) catch e { return e.reason }
   "no problem"
 }
 
 test "the header names the columns in their order" {
-  check_header("flow,methane,carbon_dioxide,nitrogen,oxygen")
-  check_header(`"flow", methane, carbon_dioxide, nitrogen, oxygen`)
+  check_header(:whole("flow,methane,carbon_dioxide,nitrogen,oxygen"))
+  check_header(:unfinished("flow,methane,carbon_dioxide,nitrogen,oxygen"))
+  check_header(:whole(`"flow", methane, carbon_dioxide, nitrogen, oxygen`))
   wrong = each("", "600,96,2,1.5,0.5", "flow,nitrogen,carbon_dioxide,methane,oxygen", `"flow`)
-  expect check_header(wrong) fails WrongHeader {}
+  expect check_header(:whole(wrong.bytes)) fails WrongHeader {}
 }
 
 test "a reading is read exactly" {
-  expect parse_reading(`600.5, 96.0001,"2",1.5,0.5`)
+  expect parse_reading(:whole(`600.5, 96.0001,"2",1.5,0.5`))
     == Reading { flow: 600.5, methane: 96.0001, carbon_dioxide: 2, nitrogen: 1.5, oxygen: 0.5 }
 }
 
 test "any reading that's written out reads back" (r: Reading) {
-  expect parse_reading("{r.flow},{r.methane},{r.carbon_dioxide},{r.nitrogen},{r.oxygen}") == r
+  text = "{r.flow},{r.methane},{r.carbon_dioxide},{r.nitrogen},{r.oxygen}"
+  expect parse_reading(:whole(text.bytes)) == r
 }
 
 test "a bad reading says what's wrong with it" {

@@ -50,7 +50,7 @@ test "skids take turns at the tank until it's down to its reserve" with scenario
 }
 
 test "a bad reading is refused, and its skid goes on" with scenarios {
-  with_feeds(header + "\"600\n\r\n600,100,0,0,0", header, () => {
+  with_feeds(header + "\"600\n\r\n600,100,0,0,0\n", header, () => {
     result = run_command("plant.json {feeds} --tank 1000")
     expect result.exit_code == 1
     expect entries_of("north", result) == [
@@ -96,6 +96,13 @@ test "a feed with no header stops only its own skid" with scenarios {
     expect result.exit_code == 1
     expect entries_of("north", result) == ["north: stopped: the first line must be {header.trim()}"]
     expect entries(result).last() == "end: 736 g in the tank"
+  })
+}
+
+test "a feed may begin with a byte-order mark, as a spreadsheet's does" with scenarios {
+  with_feeds("\u{feff}" + header + lean, header, () => {
+    result = run_command("plant.json {feeds} --tank 1000")
+    expect result.exit_code == 0 and entries(result).last() == "end: 569 g in the tank"
   })
 }
 
