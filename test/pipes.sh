@@ -43,6 +43,12 @@ wait_for_log 'north: stopped: its feed has ended'
 
 printf ',2,1.5,0.5\n' >&4
 wait_for_log 'south line 3: refused: needs 264 g, but the tank has 5 g above its reserve'
+
+# South's analyzer sends noise with no newline. That's refused before it ends, and south goes on.
+head -c 100000000 /dev/zero >&4
+wait_for_log 'south line 4: refused: bad reading: the line is longer than 4096 bytes'
+printf '\n450,98.6,0.7,0.6,0.1\n' >&4
+wait_for_log 'south line 5: granted 0 g'
 exec 4>&-
 
 wait_for_log 'end: 505 g in the tank'
