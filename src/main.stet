@@ -46,6 +46,14 @@ claim before io.write_stdout(_) inside semaphore.with_permit {
 
 claim never uses Stdout except [logbook.write, cli.read, cli.report]
 
+// However long a feed's line is, no skid asks to hold more than a little of it.
+claim before io.Reader.fill(_, bytes) { bytes <= 4096 }
+claim never uses files.read except [io.read, io.reader, io.Reader.fill]
+
+claim before io.read(path, _) {
+  any cli.read<Options>(_, _, _, _, _) returned options { path == options.plant.path() }
+}
+
 // Shares one tank of propane among a plant's skids, and logs each grant and refusal.
 data Options {
   plant: cli.File,        // a JSON file with the reserve, and each skid's band and maximum draw
