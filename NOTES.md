@@ -41,6 +41,8 @@
 - A request for zero is always granted, even by a tank that started below its reserve.
 - A bad reading is refused and its skid goes on. A feed that can't be read, is empty or has the wrong
   header stops only its own skid. Blank lines after the header are skipped.
+- A line has at most 4,096 bytes, with its ending. A longer one is refused as soon as it's that long,
+  and its skid goes on from the next newline.
 - Readings are answered as they arrive, with no wait between periods. Skids with a backlog take turns.
 - Every skid has exactly one feed, and a name made of lower-case letters, digits, - and _.
 - Every setting is required, and an unknown one is an error. Settings are read once, at the start.

@@ -16,6 +16,7 @@ pub data BadReading { reason: Text }
 pub fn check_header(line: Line) {
   bytes = match line {
     :whole(bytes) | :unfinished(bytes) => bytes
+    :too_long => fail WrongHeader {}
   }
 
   cells = csv.rows(bytes.utf8_lossy(), ',') catch _ { fail WrongHeader {} }
@@ -28,8 +29,12 @@ pub fn parse_reading(line: Line) -> Reading {
   // Part of a line can look like a valid reading, but of other gas than the skid has.
   claim if succeeds { line is :whole(_) }
 
-  :whole(bytes) = line
-    else fail BadReading { reason: "the line has no newline, so it may be cut short" }
+  bytes = match line {
+    :whole(bytes) => bytes
+    :unfinished(_) => fail BadReading { reason: "the line has no newline, so it may be cut short" }
+    :too_long => fail BadReading { reason: "the line is longer than {lines.max_bytes} bytes" }
+  }
+
   text = bytes.utf8() else fail BadReading { reason: "the line isn't UTF-8" }
   readings = csv.decode<Reading>("{header}\n{text}", ',', csv.RecordOptions {
     trim_cells: true,

@@ -9,6 +9,7 @@ test "the header names the columns in their order" {
   check_header(:whole(`"flow", methane, carbon_dioxide, nitrogen, oxygen`))
   wrong = each("", "600,96,2,1.5,0.5", "flow,nitrogen,carbon_dioxide,methane,oxygen", `"flow`)
   expect check_header(:whole(wrong.bytes)) fails WrongHeader {}
+  expect check_header(:too_long) fails WrongHeader {}
 }
 
 test "a reading is read exactly" {

@@ -1,34 +1,54 @@
-// Splits a feed into lines as it arrives. Unlike io's `each_line`, this says whether a line ended.
+// Splits a feed into lines as it arrives. Unlike io's `each_line`, this says whether a line ended,
+// and goes on after one that's too long.
 import io
+
+// This counts the line's ending. A reading needs only about 50 bytes.
+pub const max_bytes = 4096
 
 pub type Line =
   | whole(List<u8>)       // without its LF or CR LF
   | unfinished(List<u8>)  // The input ended before a newline, so this may be only part of a line.
+  | too_long
 
 pub fn Line.is_blank(self) -> Bool {
   match self {
     :whole(bytes) | :unfinished(bytes) => bytes.trim().is_empty()
+    :too_long => false
   }
 }
 
+// A line that's too long is handled at once, since it may never end.
 pub fn for_each<E>(take reader: io.Reader, handle: fn(Line) fails E | io.Error) {
-  while reader.fill(1) > 0 { handle(read(edit reader)) }
+  while reader.fill(1) > 0 {
+    line = read(edit reader)
+    handle(line)
+    if line is :too_long { skip_line(edit reader) }
+  }
 }
 
+// A line that's too long is left unread.
 fn read(edit reader: io.Reader) -> Line {
-  var searched = 0
-  while reader.fill(searched + 1) > searched {
-    if reader.buffered()[searched..].find('\n') is some(offset) {
-      bytes = reader.buffered()[..searched + offset]
-      line = Line.whole(bytes.strip_suffix("\r") else bytes)
-      reader.skip(searched + offset + 1)
+  loop {
+    arrived = reader.buffered().first_items(max_bytes)
+    if arrived.find('\n') is some(end) {
+      line = Line.whole(arrived[..end].strip_suffix("\r") else arrived[..end])
+      reader.skip(end + 1)
       return line
     }
 
-    searched = reader.buffered().size
+    size = arrived.size
+    if size == max_bytes { return :too_long }
+    if reader.fill(size + 1) == size {
+      line = Line.unfinished(reader.buffered())
+      reader.skip(size)
+      return line
+    }
   }
+}
 
-  line = Line.unfinished(reader.buffered())
-  reader.skip(searched)
-  line
+fn skip_line(edit reader: io.Reader) {
+  while reader.fill(1) > 0 {
+    if reader.buffered().find('\n') is some(end) { return reader.skip(end + 1) }
+    reader.skip(reader.buffered().size)
+  }
 }

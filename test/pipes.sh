@@ -53,4 +53,6 @@ exec 4>&-
 
 wait_for_log 'end: 505 g in the tank'
 trap - EXIT
-wait "$controller"
+code=0
+wait "$controller" || code=$?
+[ "$code" = 1 ] || { echo "expected exit code 1 for the noise, but got $code"; exit 1; }
