@@ -13,7 +13,8 @@ import ./tank { Contents, Tank }
 // Propane leaves the tank in only one way, so the claims along that way cover every grant.
 claim never uses Tank.withdraw except [tank.request]
 claim never uses tank.request except [enrich]
-claim never uses enrich except [controller.run_skid]
+claim never uses enrich except [controller.answer]
+claim never uses controller.answer except [controller.run_skid]
 
 // The tank is made once, with the operator's level and reserve.
 claim before Contents.new(level, reserve) {
@@ -43,6 +44,9 @@ claim before enrich(_, _) inside semaphore.with_permit {
 claim before io.write_stdout(_) inside semaphore.with_permit {
   last logbook.Condition.is_lost returned false
 }
+
+// All the skids share one record of whether an entry was lost.
+claim before logbook.Condition.new() { not logbook.Condition.new called }
 
 claim never uses Stdout except [logbook.write, cli.read, cli.report]
 
