@@ -12,7 +12,18 @@
 - **Who gets the last of the propane?** Whoever asks first. No skid has priority, and a small
   request can be granted after a large one was refused.
 - **Does a grant stand if its entry is lost?** A grant is taken and then logged. If that write fails,
-  the program stops, and the last level in the log can be above the tank's by that one grant.
+  or the program is killed while the write waits, the log lacks that one grant or has only its first
+  part, and the log's last level is above the tank's by that much. If propane flows only once a whole
+  entry has been read, the log's level is the true one. If not, rule 7 needs a second place to record it.
+- **What is the rest of a gas that adds up to 99%?** It's taken as the analyzer's error, and every
+  share is scaled up. If it's really a gas that isn't measured, such as water vapor, the skid lands
+  below its floor: `600,96,2,1,0` gets 311 g in the example's north skid, and would need 431 g. Counting
+  the rest as inert would be safer for the floor, but would use more propane.
+- **Can an analyzer restart in the middle of a line?** On a pipe that's held open, the part that it
+  wrote joins its next line, and nothing shows that: `6` and then `60,96,…` is dosed as 660 m3/h. So each
+  line has to be sent in one write. To detect it, lines would need a checksum or a mark at their start.
+- **Should a feed that's a plain file be followed as it grows?** It's read only as far as it went at the
+  start. Later readings get no answer, and the exit code is still 0. Live readings need a named pipe.
 - **May a feed's last line go without a newline?** Here it's refused, since a reading that was cut short
   can still add up to 99% and get too little propane. So a file that's saved without a final newline
   loses its last reading, and the log says why. Accepting it from files would spare those, but not
@@ -26,6 +37,7 @@
 5. A skid never asks for more than its maximum draw.
 6. A skid whose gas already meets its band asks for zero.
 7. The log has every grant and every refusal, with its reason, in the order that the tank saw them.
+   Only a run's last entry can be lost, as the open question above says.
 8. A reading counts only once its line has ended.
 
 ## Other rules
@@ -48,4 +60,5 @@
 - Every setting is required, and an unknown one is an error. Settings are read once, at the start.
 - Nothing more is granted while an entry is waiting for the log's reader, or once an entry couldn't be
   written, even if the log could be written again. Entries that fit in a pipe's buffer don't wait.
+- A signal such as Ctrl-C ends the program at once, with no `end` entry.
 - The log rounds heating values down to 3 places, or up for gas that's above its band.

@@ -25,7 +25,8 @@ It prints this, with the time in UTC before each line, though the two skids may 
 - **A feed** for each skid is called NAME.csv, like [example/north.csv](example/north.csv). It has
   that header, and then a reading on each line: the flow in m3/h, and the gas in percent by volume.
   The last line needs its newline too, or it's refused as possibly cut short.
-  For live readings, make it a named pipe and keep that open. A silent feed holds up no other skid.
+  For live readings, make it a named pipe, keep that open, and send each line in one write. A silent
+  feed holds up no other skid.
 - **`--tank`** is the grams in the tank at the start. Nothing is saved, so give it afresh each run.
 
 It ends when every feed has. It exits with 0 even if requests were refused, with 1 if a feed or a
@@ -47,19 +48,23 @@ and the open questions.
 **Proved of the whole program,** from the settings and readings as they were parsed:
 - The tank starts with the operator's level and reserve, and propane leaves it only by a skid's request.
 - A skid reads the feed that has its name. Each reading is dosed with that skid's band and maximum, and
-  the plant's period. That every skid runs, and answers each of its lines, is only tested.
+  the plant's period. That every skid runs, and answers each of its lines just once, is only
+  tested.
 - A request and the write of its entry are made in one turn at a lock, and the entry describes that
   request's outcome. That the lock admits one task at a time, which keeps the log in order and stops
   grants while its reader is stalled, is only tested.
 - A failed write marks the log as lost for good, and each request and each write first finds that it
   isn't marked.
+- A line that's marked as unfinished or too long is never taken as a reading, and a skid never asks for
+  more than 4,096 bytes of its feed at once. Finding where lines end is only tested.
 
 **Checked on every withdrawal:** that the tank can spare it, so no grant takes it below its reserve.
 A skid looks at the tank and withdraws in one atomic step, so that this check never stops the program.
 
 **Only tested:**
 - Requests that race are answered as if made one at a time, and skids with a backlog take turns.
-- Parsing the command line, the plant and the feeds, and the exit codes.
+- Parsing the command line, the plant and the feeds, and the exit codes. A feed that's cut at any byte
+  gets only the grants of its whole lines.
 - The log's wording, heating values and compositions. Whole logs are compared with a separate model,
   under generated settings and readings.
 - A whole run whose log stalls or fails, at each of its entries, and on a real pipe.
