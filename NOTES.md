@@ -1,64 +1,78 @@
 # Notes
 
 ## Open questions
-- **How long does a grant last?** The spec gives a flow, which is a rate, and tank amounts in grams.
-  Here each reading stands for one period of a length that the operator sets. A grant is the propane
-  for that period's gas, and a skid's maximum draw is per reading.
-- **Where in the band should a skid aim?** It asks for the fewest whole grams that reach the floor,
-  which saves propane but leaves no margin. An operator who wants a margin raises the floor.
-- **Which heating value does the pipeline mean?** Gross, in MJ/m3 of ideal gas at 15 °C and
-  101.325 kPa, with flows at the same conditions. A meter or a contract on another basis needs
-  other constants in src/gas.stet.
-- **Who gets the last of the propane?** Whoever asks first. No skid has priority, and a small
-  request can be granted after a large one was refused.
-- **Does a grant stand if its entry is lost?** A grant is taken and then logged. If that write fails,
-  or the program is killed while the write waits, the log lacks that one grant or has only its first
-  part, and the log's last level is above the tank's by that much. If propane flows only once a whole
-  entry has been read, the log's level is the true one. If not, rule 7 needs a second place to record it.
-- **What is the rest of a gas that adds up to 99%?** It's taken as the analyzer's error, and every
-  share is scaled up. If it's really a gas that isn't measured, such as water vapor, the skid lands
-  below its floor: `600,96,2,1,0` gets 311 g in the example's north skid, and would need 431 g. Counting
-  the rest as inert would be safer for the floor, but would use more propane.
-- **Can an analyzer restart in the middle of a line?** On a pipe that's held open, the part that it
-  wrote joins its next line, and nothing shows that: `6` and then `60,96,…` is dosed as 660 m3/h. So each
-  line has to be sent in one write. To detect it, lines would need a checksum or a mark at their start.
-- **Should a feed that's a plain file be followed as it grows?** It's read only as far as it went at the
-  start. Later readings get no answer, and the exit code is still 0. Live readings need a named pipe.
-- **May a feed's last line go without a newline?** Here it's refused, since a reading that was cut short
-  can still add up to 99% and get too little propane. So a file that's saved without a final newline
-  loses its last reading, and the log says why. Accepting it from files would spare those, but not
-  protect a file that's still being written.
+- **What if a writer leaves the deliveries pipe in the middle of a line?** That line is refused as
+  unfinished, as at the end of a feed, and the next writer starts a new one. But a pipe shows this only
+  while it has no writer. If another has it open already, or opens it before the program looks, the two
+  lines join: `D-` and then `D-7,5000` is accepted as `D-D-7`. So send each line in one write.
+- **What happens to deliveries that are still in the pipe when the last feed ends?** They're answered
+  before the totals, since their writers were told that they went through. The program reads on for
+  0.1 s to find them, and takes at most 32,768, which is more than a pipe holds. Later ones get no
+  answer, and nor does a line that has only partly arrived.
 
 ## Rules that must always hold
-1. However the skids' requests interleave, no grant takes the tank below its reserve.
-2. The tank falls by exactly the whole grams that were granted.
+1. However deliveries and requests interleave, no grant takes the tank below its reserve, and the tank
+   is never above its capacity.
+2. The level is exactly the start, plus the accepted deliveries, less the whole grams that were granted.
 3. A skid that gets a grant lands inside its band, as computed from the granted amount.
 4. A skid that can't reach its band gets nothing rather than part, and one that can is not refused.
 5. A skid never asks for more than its maximum draw.
 6. A skid whose gas already meets its band asks for zero.
-7. The log has every grant and every refusal, with its reason, in the order that the tank saw them.
-   Only a run's last entry can be lost, as the open question above says.
-8. A reading counts only once its line has ended.
+7. The log has every grant, delivery and refusal, with its reason, in the order that the tank saw them.
+   Only a run's last entry can be lost or cut short. Propane flows only on a whole entry, so the log's
+   level is the true one.
+8. A reading or a delivery counts only once its line has ended.
+9. A delivery goes in whole or not at all, and no docket is accepted twice in a run.
+10. The totals and `end` agree with the entries above them, also after a signal.
 
 ## Other rules
+- Each reading stands for one period. A grant is the propane for that period's gas, and a skid's
+  maximum draw is per reading.
+- A skid asks for the fewest whole grams that reach its floor. For a margin, raise the floor.
+- Heating values are gross, in MJ/m3 of ideal gas at 15 °C and 101.325 kPa, and flows are at the same
+  conditions.
 - Methane gives 37.704 MJ/m3, and propane 93.936 MJ/m3 at 1,865 g/m3. The other gases don't burn.
 - A band includes both of its ends, which have up to 3 decimal places and lie below propane's value.
 - A flow has up to 3 decimal places and is at most 1,000,000 m3/h. A period is 1 to 86,400 seconds.
 - Percentages have up to 4 decimal places and must add up to between 99 and 101. Each counts as its
-  share of that total.
+  share of that total, so what's missing is taken as the analyzer's error, and not as inert gas.
 - Gas above its ceiling is refused, as is lean gas that isn't flowing, or that whole grams can only
   take from below its band to above it.
 - A refusal gives the first reason that applies: the gas is above its band, it isn't flowing, whole
   grams overshoot, the amount is over the maximum draw, or the tank can't spare it.
+- Whoever asks first gets the last of the propane. No skid has priority, and a small request can be
+  granted after a large one was refused. A refusal isn't tried again after a delivery.
 - A request for zero is always granted, even by a tank that started below its reserve.
 - A bad reading is refused and its skid goes on. A feed that can't be read, is empty or has the wrong
   header stops only its own skid. Blank lines after the header are skipped.
 - A line has at most 4,096 bytes, with its ending. A longer one is refused as soon as it's that long,
   and its skid goes on from the next newline.
+- A last line with no newline is refused, even in a plain file, since it may be cut short.
+- Each line has to be sent in one write. On a pipe that's held open, part of a line joins the next.
+- A plain file is read only as far as it went at the start. Live lines need a named pipe.
 - Readings are answered as they arrive, with no wait between periods. Skids with a backlog take turns.
 - Every skid has exactly one feed, and a name made of lower-case letters, digits, - and _.
-- Every setting is required, and an unknown one is an error. Settings are read once, at the start.
-- Nothing more is granted while an entry is waiting for the log's reader, or once an entry couldn't be
-  written, even if the log could be written again. Entries that fit in a pipe's buffer don't wait.
-- A signal such as Ctrl-C ends the program at once, with no `end` entry.
+- Every setting but `capacity_grams` and `low_grams` is required, and an unknown one is an error.
+  Settings are read once, at the start.
+- `--tank` can't be over the capacity. `--deliveries` needs a capacity, a path that can be opened and
+  isn't a folder, and a plant with no skid named `deliveries`.
+- A delivery's grams are digits alone, of any size. Blank, overlong and unfinished lines are treated as
+  in a feed. Dockets that differ only in case are the same, and a refused one may be sent again.
+- A delivery's refusal gives the first reason that applies: it's a bad delivery, its docket was
+  accepted, or the tank has no room for it. Only the first makes the exit code 1.
+- A plain file of deliveries is answered in full before any skid starts. A pipe takes turns with the
+  skids, and outlives its writers, with line numbers running on.
+- If the deliveries can't be read any more, as when their pipe is removed, the log says
+  `deliveries: stopped:` and why. The skids go on, and the exit code is 1.
+- The tank's warning comes right after a start at or below `low_grams`, or a grant that takes the level
+  from above that to at or below it, and at no other time.
+- A skid's total counts grants of 0 g as grants, and bad readings as refusals.
+- Nothing more is granted or delivered while an entry is waiting for the log's reader, or once an entry
+  couldn't be written, even if the log could be written again. Entries that fit in a pipe's buffer
+  don't wait.
+- Ctrl-C or SIGTERM stops all requests and deliveries. An entry that's being written is finished, with
+  its warning, and then come `stopping: on a signal`, the totals and `end`. If the totals had begun,
+  they're only finished. A partial line gets no answer, and a running skid no `stopped` entry.
+- The program then ends by that signal. It does so without the rest of the log if the log's reader is
+  still stalled after 8 s, or at a second Ctrl-C. Other signals end it at once.
 - The log rounds heating values down to 3 places, or up for gas that's above its band.
