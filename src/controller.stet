@@ -13,8 +13,10 @@ import ./tank { Contents, Tank }
 // Runs until every feed has ended, and returns whether all of them were sound. `feeds` is in the
 // order of the skids. If the log can't be written, every skid stops, since nobody would hear of its
 // grants.
-pub fn run(plant: Plant, level: Grams, feeds: [Path]) -> Bool {
-  with Tank = Contents(level, plant.reserve_grams), Turn = Semaphore(1), Logbook = Condition() {
+pub fn run(plant: Plant, level: Grams, feeds: [Path], has_times: Bool) -> Bool {
+  with Tank = Contents(level, plant.reserve_grams),
+      Turn = Semaphore(1),
+      Logbook = Condition(has_times) {
     run_skids(plant, feeds)
   }
 }

@@ -8,12 +8,14 @@ pub data LogLost {}
 // There's one permit, and tasks get it in the order that they asked.
 pub shared port Turn = Semaphore
 
-pub type Condition { has_gap: Bool = false }
+pub type Condition { has_times: Bool, has_gap: Bool = false }
   claim every method {
     if old @has_gap { @has_gap }
   }
 
-pub fn Condition.new() -> Condition { Condition {} }
+pub fn Condition.new(has_times: Bool) -> Condition { Condition { has_times } }
+
+fn Condition.shows_times(self) -> Bool { @has_times }
 
 fn Condition.is_lost(self) -> Bool {
   claim result == @has_gap
@@ -27,7 +29,7 @@ fn Condition.mark_lost(edit self) {
   @has_gap = true
 }
 
-pub shared port Logbook = Condition { is_lost, mark_lost }
+pub shared port Logbook = Condition { shows_times, is_lost, mark_lost }
 
 pub fn log(entry: Str) { record(() => entry) }
 
@@ -46,9 +48,13 @@ pub fn record(act: nonblocking fn() -> Text) {
 // A print would end the program without a word if the reader had gone, where this fails.
 fn write(entry: Str) {
   claim if succeeds { io.write_stdout returned _ } else { Logbook.mark_lost called }
-  claim before io.write_stdout(line) { line.ends_with(" {entry}\n") }
+  claim before io.write_stdout(line) {
+    last Logbook.shows_times returned has_time
+      and if has_time { line.ends_with(" {entry}\n") } else { line == "{entry}\n".bytes }
+  }
 
-  io.write_stdout("{time.format_ms(Clock.now())} {entry}\n") catch _ {
+  line = if Logbook.shows_times() { "{time.format_ms(Clock.now())} {entry}\n" } else { "{entry}\n" }
+  io.write_stdout(line) catch _ {
     Logbook.mark_lost()
     fail LogLost {}
   }

@@ -1,4 +1,4 @@
-// enrich PLANT FEED... --tank GRAMS
+// enrich PLANT FEED... --tank GRAMS [--no-times]
 import cli
 import io
 import semaphore { Semaphore }
@@ -46,7 +46,7 @@ claim before io.write_stdout(_) inside semaphore.with_permit {
 }
 
 // All the skids share one record of whether an entry was lost.
-claim before logbook.Condition.new() { not logbook.Condition.new called }
+claim before logbook.Condition.new(_) { not logbook.Condition.new called }
 
 claim never uses Stdout except [logbook.write, cli.read, cli.report]
 
@@ -63,6 +63,7 @@ data Options {
   plant: cli.File,        // a JSON file with the reserve, and each skid's band and maximum draw
   feeds: List<cli.File>,  // each skid's readings, in a file or a named pipe called NAME.csv
   tank: Grams,            // the grams of propane that are in the tank now
+  no_times: Bool,         // leave the time off each entry of the log
 }
 
 Options is cli.Cli { plant as "PLANT", feeds as "FEED", tank as "--tank GRAMS" }
@@ -119,7 +120,7 @@ fn main() -> u8 {
   source = io.read(options.plant.path()) catch e { return report(2, "{e}") }
   settings = plant.parse(source) catch e { return report(2, "{options.plant.text()}: {e}") }
   feeds = feed_paths(settings.skids, options.feeds) catch e { return report(2, e.reason) }
-  is_sound = controller.run(settings, options.tank, feeds) catch _ {
+  is_sound = controller.run(settings, options.tank, feeds, not options.no_times) catch _ {
     return report(3, "stopped, because the log can't be written")
   }
 

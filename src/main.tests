@@ -49,6 +49,15 @@ test "skids take turns at the tank until it's down to its reserve" with scenario
   })
 }
 
+test "--no-times leaves the time and its space off each entry" with scenarios {
+  with_feeds(header + lean, header + "bad\n", () => {
+    timed = run_command("plant.json {feeds} --tank 1000")
+    expect timed.stdout.lines().all(line => line.cut(' ').0.ends_with("Z"))
+    expect run_command("plant.json {feeds} --tank 1000 --no-times").stdout
+      == entries(timed).join("\n") + "\n"
+  })
+}
+
 test "a bad reading is refused, and its skid goes on" with scenarios {
   with_feeds(header + "\"600\n\r\n600,100,0,0,0\n", header, () => {
     result = run_command("plant.json {feeds} --tank 1000")
