@@ -9,6 +9,7 @@ import ./logbook { Condition, LogLost, Logbook, Turn, log }
 import ./plant { Plant, Skid }
 import ./skid as skids
 import ./tank { Contents, Tank }
+import ./totals { Tallies, Totals }
 
 // Runs until every feed has ended, and returns whether all of them were sound. `feeds` is in the
 // order of the skids. If the log can't be written, every skid stops, since nobody would hear of its
@@ -16,7 +17,8 @@ import ./tank { Contents, Tank }
 pub fn run(plant: Plant, level: Grams, feeds: [Path], has_times: Bool) -> Bool {
   with Tank = Contents(level, plant.reserve_grams),
       Turn = Semaphore(1),
-      Logbook = Condition(has_times) {
+      Logbook = Condition(has_times),
+      Totals = Tallies() {
     run_skids(plant, feeds)
   }
 }
@@ -27,8 +29,19 @@ fn run_skids(plant: Plant, feeds: [Path]) -> Bool {
   log("start: {Tank.gauge().level} g in the tank, with a reserve of {plant.reserve_grams} g")
   soundness =
     tasks.map_index(feeds.size, i => run_skid(plant.skids[i], plant.period_seconds, feeds[i]))
-  log("end: {Tank.gauge().level} g in the tank")
+  log_totals(plant.skids)
   soundness.all(is_sound => is_sound)
+}
+
+fn log_totals(skids: [Skid]) {
+  for skid in skids {
+    tally = Totals.of(skid.name)
+    log("total {skid.name}: {tally.grams} g, grants {tally.grants}, refusals {tally.refusals}")
+  }
+
+  books = Tank.books()
+  log("total: {books.start} g at the start, 0 g delivered, {books.granted} g granted")
+  log("end: {books.level} g in the tank")
 }
 
 // Returns whether the feed was sound. One that breaks stops only its own skid.
@@ -92,13 +105,43 @@ fn answer(skid: Skid, seconds: Seconds, line_number: Int, line: Line) -> Bool {
     }
   }
 
+  // The line is counted once, for this skid, as what it was.
+  claim if succeeds {
+    Totals.count_grant.calls.size + Totals.count_refusal.calls.size == 1
+  }
+
+  claim before Totals.count_grant(name, counted) {
+    name == skid.name
+      and last skids.enrich returned outcome
+      and outcome is :granted(grams, _)
+      and counted == grams
+  }
+
+  claim before Totals.count_refusal(name) {
+    name == skid.name
+      and every skids.enrich(_, _) returned outcome { outcome is not :granted(_, _) }
+  }
+
   source = "{skid.name} line {line_number}"
   reading = feed.parse_reading(line) catch e {
-    log("{source}: refused: bad reading: {e.reason}")
+    logbook.record(() => {
+      Totals.count_refusal(skid.name)
+      "{source}: refused: bad reading: {e.reason}"
+    })
+
     return false
   }
 
   batch = Batch { reading, seconds }
-  logbook.record(() => "{source}: {skids.describe(skids.enrich(skid, batch), batch)}")
+  logbook.record(() => {
+    outcome = skids.enrich(skid, batch)
+    match outcome {
+      :granted(grams, _) => Totals.count_grant(skid.name, grams)
+      :unreachable(_) | :tank_too_low(_, _) => Totals.count_refusal(skid.name)
+    }
+
+    "{source}: {skids.describe(outcome, batch)}"
+  })
+
   true
 }

@@ -13,8 +13,8 @@ fn busy_plant() -> ModelPlant {
   ModelPlant { level: 2000, reserve: 500, period: 40, skids }
 }
 
-// The start and the end, and each skid's three answers and its stop.
-const entry_count = 14
+// The start, the tank's total and the end, and each skid's three answers, its stop and its total.
+const entry_count = 18
 
 // What the log's reader has been given.
 type Pages { entries: List<Text> = [], refused: List<Text> = [], writes: Int = 0 }
@@ -58,7 +58,7 @@ TroubledReader is Stdout {
 }
 
 with Fs, Disk, FileInfo, FileControl = FakeDisk.new(), Received = Pages {}
-with Tank = Contents(2000, 500)
+with Tank = Contents(2000, 500), Totals = Tallies()
 
 fn run_busy_plant(reader: TroubledReader) -> Bool {
   skids = busy_plant().skids

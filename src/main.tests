@@ -44,6 +44,9 @@ test "skids take turns at the tank until it's down to its reserve" with scenario
       "south line 3: granted 264 g: 36.195 to 37.001 MJ/m3 ({south_mix}), leaving 500 g in the tank",
       "north: stopped: its feed has ended",
       "south: stopped: its feed has ended",
+      "total north: 431 g, grants 1, refusals 1",
+      "total south: 528 g, grants 2, refusals 0",
+      "total: 1459 g at the start, 0 g delivered, 959 g granted",
       "end: 500 g in the tank",
     ]
   })
@@ -55,6 +58,50 @@ test "--no-times leaves the time and its space off each entry" with scenarios {
     expect timed.stdout.lines().all(line => line.cut(' ').0.ends_with("Z"))
     expect run_command("plant.json {feeds} --tank 1000 --no-times").stdout
       == entries(timed).join("\n") + "\n"
+  })
+}
+
+// The plant of the ticket's cases, with any more settings.
+fn north_plant(more: Str) -> Text {
+  """
+    \{"reserve_grams": 500, "period_seconds": 60, {more} "skids": [
+      \{"name": "north", "band": \{"floor": 37.5, "ceiling": 39}, "max_draw_grams": 900}
+    ]}
+    """
+}
+
+const less_lean = "620,96.2,1.9,1.4,0.5\n"
+const in_band = "600,99.6,0.2,0.1,0.1\n"
+const lean_grant = "granted 431 g: 36.195 to 37.500 MJ/m3 ({north_mix})"
+
+fn with_north(settings: Str, readings: Str, scene: fn()) {
+  scenarios.run(
+    main,
+    autostart: false,
+    files: [("plant.json", north_plant(settings)), ("north.csv", header + readings)],
+    scene,
+  )
+}
+
+fn run_north(options: Str) -> CommandResult {
+  run_command("plant.json north.csv --no-times {options}")
+}
+
+test "the totals count grants of 0 g and bad readings" with scenarios {
+  with_north("", lean + in_band + less_lean + "600,96,2,1.5,0", () => {
+    result = run_north("--tank 1200")
+    expect result.exit_code == 1
+    expect result.stdout.lines() == [
+      "start: 1200 g in the tank, with a reserve of 500 g",
+      "north line 2: {lean_grant}, leaving 769 g in the tank",
+      "north line 3: granted 0 g: the gas is already in band at 37.553 MJ/m3",
+      "north line 4: refused: needs 420 g, but the tank has 269 g above its reserve",
+      "north line 5: refused: bad reading: the line has no newline, so it may be cut short",
+      "north: stopped: its feed has ended",
+      "total north: 431 g, grants 2, refusals 2",
+      "total: 1200 g at the start, 0 g delivered, 431 g granted",
+      "end: 769 g in the tank",
+    ]
   })
 }
 
@@ -88,12 +135,12 @@ test "wherever a feed is cut, it gets the grants of its whole lines and no other
   arrived = whole[..each(header.size + 1..whole.size)]
   with_feeds(whole, header, () => {
     command = "plant.json {feeds} --tank 9000"
-    grants = entries(run_command(command)).filter(entry => entry.contains("granted"))
+    grants = entries(run_command(command)).filter(entry => entry.contains(": granted"))
     expect grants.size == 3
 
     write_file("feeds/north.csv", arrived)
     result = run_command(command)
-    expect entries(result).filter(entry => entry.contains("granted"))
+    expect entries(result).filter(entry => entry.contains(": granted"))
       == grants.first_items(arrived.count("\n") - 1)
     expect result.exit_code == if arrived.ends_with("\n") { 0 } else { 1 }
   })
@@ -104,6 +151,7 @@ test "a feed with no header stops only its own skid" with scenarios {
     result = run_command("plant.json {feeds} --tank 1000")
     expect result.exit_code == 1
     expect entries_of("north", result) == ["north: stopped: the first line must be {header.trim()}"]
+    expect entries(result).has("total north: 0 g, grants 0, refusals 0")
     expect entries(result).last() == "end: 736 g in the tank"
   })
 }

@@ -134,15 +134,36 @@ pub fn audit_answers(log: [Text], plant: ModelPlant) -> Int {
   level
 }
 
+// The grams of each grant among these entries.
+fn grants_in(log: [Text]) -> List<Int> {
+  log.filter_map(entry => entry.cut_text(": granted ").1?.cut(' ').0.to_int())
+}
+
+// The entries that have to close a log, added up from those above them.
+fn closing_entries(log: [Text], plant: ModelPlant) -> List<Text> {
+  totals = plant.skids.map(skid => {
+    answers = log.filter(entry => entry.starts_with("{skid.name} line "))
+    grants = grants_in(answers)
+    refusals = answers.size - grants.size
+    "total {skid.name}: {grants.sum()} g, grants {grants.size}, refusals {refusals}"
+  })
+
+  totals + [
+    "total: {plant.level} g at the start, 0 g delivered, {grants_in(log).sum()} g granted",
+    "end: {audit_answers(log, plant)} g in the tank",
+  ]
+}
+
 // Checks the log of a run that went to its end. It has to hold every entry, and no other.
 pub fn audit(log: [Text], plant: ModelPlant) {
   expect log.first() == "start: {plant.level} g in the tank, with a reserve of {plant.reserve} g"
-  expect log.last() == "end: {audit_answers(log, plant)} g in the tank"
+  closing = closing_entries(log, plant)
+  expect log.last_items(closing.size) == closing
   for skid in plant.skids {
     expect log.count(entry => entry.starts_with("{skid.name} line ")) == skid.samples.size
     expect log.last_where(entry => entry.starts_with(skid.name))
       == "{skid.name}: stopped: its feed has ended"
   }
 
-  expect log.size == 2 + plant.skids.sum(skid => skid.samples.size + 1)
+  expect log.size == 1 + closing.size + plant.skids.sum(skid => skid.samples.size + 1)
 }

@@ -1,12 +1,14 @@
 // The one propane tank that all the skids draw from.
 import ./gas { Grams }
 
-pub type Contents { start: Grams, reserve: Grams, level: Grams }
+pub type Contents { start: Grams, reserve: Grams, level: Grams, granted: i128 = 0 }
+  claim @level == @start - @granted
   // A tank that starts below its reserve gives nothing.
-  claim @level >= @reserve or @level == @start
+  claim @level >= @reserve or @granted == 0
 
 pub fn Contents.new(level: Grams, reserve: Grams) -> Contents {
   claim result.level == level and result.reserve == reserve
+  claim result.start == level and result.granted == 0
 
   Contents { start: level, reserve, level }
 }
@@ -19,17 +21,28 @@ fn Contents.gauge(self) -> Gauge {
   Gauge { level: @level, spare: @spare() }
 }
 
+pub data Books { start: Grams, granted: i128, level: Grams }
+
+fn Contents.books(self) -> Books {
+  claim result == Books { start: @start, granted: @granted, level: @level }
+  claim result.level == result.start - result.granted
+
+  Books { start: @start, granted: @granted, level: @level }
+}
+
 fn Contents.spare(self) -> Grams { max(@level - @reserve, 0) }
 
 fn Contents.withdraw(edit self, grams: Grams) {
   require grams <= @spare()
   claim @level == old @level - grams and @reserve == old @reserve
+  claim @granted == old @granted + grams
   claim grams == 0 or @level >= @reserve
 
   @level -= grams
+  @granted += grams
 }
 
-pub locked port Tank = Contents { gauge, withdraw }
+pub locked port Tank = Contents { gauge, books, withdraw }
 
 // A grant comes with the level that it left, and a refusal with what the tank had above its
 // reserve.

@@ -50,6 +50,12 @@ function check(kind, is_right) {
 }
 
 BEGIN { level = start }
+$2 == "total" {
+  name = substr($3, 1, length($3) - 1)
+  if (name != "s" totals++) fail("out of order")
+  if ($4 != grams[name] || $7 != grants[name] "," || $9 != 2000 - grants[name]) fail("the wrong total")
+}
+$2 == "total:" { granted = $11 }
 $3 != "line" { next }
 {
   feed = $2 ".csv"
@@ -65,6 +71,8 @@ $3 != "line" { next }
 $5 == "granted" {
   check("granted", is_fewest($6) && $6 <= max_draw_of(skid))
   level -= $6
+  grams[$2] += $6
+  grants[$2]++
   if (level < reserve) fail("below the reserve")
   if ($6 > 0 && $(NF - 4) != level) fail("the wrong level")
   next
@@ -93,5 +101,6 @@ END {
   if (answers != 200000) fail("some readings have no answer")
   if (kind_count != 6) fail("some kind of answer was never given")
   if ($2 != "end:" || $3 != level) fail("the wrong level")
+  if (totals != 100 || granted != start - level) fail("the wrong totals")
   if (level > reserve + 10) fail("propane was left unused")
 }' log
