@@ -5,9 +5,9 @@ import tasks
 import ./feed
 import ./gas { Batch, Grams, Seconds }
 import ./lines { Line }
-import ./logbook { Condition, LogLost, Logbook, Turn, log }
+import ./logbook { Condition, Entry, LogLost, Logbook, Turn, log }
 import ./plant { Plant, Skid }
-import ./skid as skids
+import ./skid as skids { Outcome }
 import ./tank { Contents, Tank }
 import ./totals { Tallies, Totals }
 
@@ -26,11 +26,36 @@ pub fn run(plant: Plant, level: Grams, feeds: [Path], has_times: Bool) -> Bool {
 fn run_skids(plant: Plant, feeds: [Path]) -> Bool {
   require feeds.size == plant.skids.size
 
-  log("start: {Tank.gauge().level} g in the tank, with a reserve of {plant.reserve_grams} g")
-  soundness =
-    tasks.map_index(feeds.size, i => run_skid(plant.skids[i], plant.period_seconds, feeds[i]))
+  log_start(plant)
+  soundness = tasks.map_index(
+    feeds.size,
+    i => run_skid(plant.skids[i], plant.period_seconds, plant.low_grams, feeds[i]),
+  )
   log_totals(plant.skids)
   soundness.all(is_sound => is_sound)
+}
+
+fn log_start(plant: Plant) {
+  level = Tank.gauge().level
+  logbook.record(() => Entry {
+    text: "start: {level} g in the tank, with a reserve of {plant.reserve_grams} g",
+    warning: low_warning(level, plant.low_grams),
+  })
+}
+
+fn low_warning(level: Grams, low: Grams?) -> Text? {
+  mark = try low
+  if level <= mark { "warning: the tank is low, at {level} g" } else { none }
+}
+
+// Only the grant that makes the tank low has a warning.
+fn warning_after(outcome: Outcome, low: Grams?) -> Text? {
+  claim (result is not none)
+    == (low is some(mark) and outcome is :granted(grams, level) and level <= mark < level + grams)
+
+  mark = try low
+  :granted(grams, level) = outcome else return none
+  if grams > mark - level { low_warning(level, low) } else { none }
 }
 
 fn log_totals(skids: [Skid]) {
@@ -45,7 +70,7 @@ fn log_totals(skids: [Skid]) {
 }
 
 // Returns whether the feed was sound. One that breaks stops only its own skid.
-fn run_skid(skid: Skid, seconds: Seconds, feed_path: Path) -> Bool {
+fn run_skid(skid: Skid, seconds: Seconds, low: Grams?, feed_path: Path) -> Bool {
   // Each batch is the reading just taken from this feed, and is dosed with this skid's settings.
   claim before io.reader(path) { path == feed_path }
   claim before skids.enrich(dosed, batch) {
@@ -61,7 +86,7 @@ fn run_skid(skid: Skid, seconds: Seconds, feed_path: Path) -> Bool {
     if line_number == 1 {
       feed.check_header(line)
     } else if not line.is_blank() {
-      if not answer(skid, seconds, line_number, line) { is_sound = false }
+      if not answer(skid, seconds, low, line_number, line) { is_sound = false }
 
       // A skid with a backlog mustn't empty the tank before the others have had a turn.
       if tasks.sleep(0s) is not :woke { fail LogLost {} }
@@ -86,7 +111,7 @@ fn run_skid(skid: Skid, seconds: Seconds, feed_path: Path) -> Bool {
 }
 
 // Logs a grant or a refusal for one line of a feed, and returns whether it was a valid reading.
-fn answer(skid: Skid, seconds: Seconds, line_number: Int, line: Line) -> Bool {
+fn answer(skid: Skid, seconds: Seconds, low: Grams?, line_number: Int, line: Line) -> Bool {
   // A valid reading gets one request, whose entry is written in the same turn.
   claim semaphore.with_permit.calls.size == 1
   claim skids.enrich.calls.size <= 1
@@ -100,9 +125,16 @@ fn answer(skid: Skid, seconds: Seconds, line_number: Int, line: Line) -> Bool {
   }
 
   claim before logbook.write(entry) {
-    if skids.enrich called {
+    if logbook.write called {
+      last skids.enrich returned outcome and warning_after(outcome, low) == some(entry)
+    } else if skids.enrich called {
       last skids.describe returned words and entry == "{skid.name} line {line_number}: {words}"
     }
+  }
+
+  // A warning that's due is the one entry that follows it.
+  claim if succeeds and last skids.enrich returned outcome {
+    logbook.write.calls.size == if warning_after(outcome, low) is none { 1 } else { 2 }
   }
 
   // The line is counted once, for this skid, as what it was.
@@ -126,7 +158,7 @@ fn answer(skid: Skid, seconds: Seconds, line_number: Int, line: Line) -> Bool {
   reading = feed.parse_reading(line) catch e {
     logbook.record(() => {
       Totals.count_refusal(skid.name)
-      "{source}: refused: bad reading: {e.reason}"
+      Entry { text: "{source}: refused: bad reading: {e.reason}" }
     })
 
     return false
@@ -140,7 +172,10 @@ fn answer(skid: Skid, seconds: Seconds, line_number: Int, line: Line) -> Bool {
       :unreachable(_) | :tank_too_low(_, _) => Totals.count_refusal(skid.name)
     }
 
-    "{source}: {skids.describe(outcome, batch)}"
+    Entry {
+      text: "{source}: {skids.describe(outcome, batch)}",
+      warning: warning_after(outcome, low),
+    }
   })
 
   true

@@ -10,11 +10,12 @@ fn busy_plant() -> ModelPlant {
     ModelSkid { name, floor: 37_500, ceiling: 39_000, max_draw: 900, samples }
   })
 
-  ModelPlant { level: 2000, reserve: 500, period: 40, skids }
+  ModelPlant { level: 2000, reserve: 500, period: 40, low: 1500, skids }
 }
 
-// The start, the tank's total and the end, and each skid's three answers, its stop and its total.
-const entry_count = 18
+// The start, a warning, the tank's total and the end, and each skid's three answers, its stop and
+// its total.
+const entry_count = 19
 
 // What the log's reader has been given.
 type Pages { entries: List<Text> = [], refused: List<Text> = [], writes: Int = 0 }

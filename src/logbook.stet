@@ -31,15 +31,20 @@ fn Condition.mark_lost(edit self) {
 
 pub shared port Logbook = Condition { shows_times, is_lost, mark_lost }
 
-pub fn log(entry: Str) { record(() => entry) }
+// Nothing can come between an entry and its warning.
+pub data Entry { text: Text, warning: Text? = none }
+
+pub fn log(text: Str) { record(() => Entry { text }) }
 
 // Does `act` and logs the entry that it returns, all in one turn. A write waits for the log's
 // reader, and no other task acts meanwhile, so the entries are in the order of the acts. Once an
 // entry has been lost, this fails without acting.
-pub fn record(act: nonblocking fn() -> Text) {
+pub fn record(act: nonblocking fn() -> Entry) {
   semaphore.with_permit(Turn, () => {
     if Logbook.is_lost() { fail LogLost {} }
-    write(act())
+    entry = act()
+    write(entry.text)
+    if entry.warning is some(warning) { write(warning) }
   }) catch _ {
     fail LogLost {}
   }

@@ -23,10 +23,10 @@ claim before Contents.new(level, reserve) {
     and any plant.parse(_) returned settings { reserve == settings.reserve_grams }
 }
 
-// Each skid runs with its own settings and feed, and the plant's period.
-claim before controller.run_skid(skid, seconds, path) {
+// Each skid runs with its own settings and feed, and the plant's period and low mark.
+claim before controller.run_skid(skid, seconds, low, path) {
   any plant.parse(_) returned settings {
-    settings.skids.has(skid) and seconds == settings.period_seconds
+    settings.skids.has(skid) and seconds == settings.period_seconds and low == settings.low_grams
   }
     and any cli.read<Options>(_, _, _, _, _) returned options {
       is_feed_called("{skid.name}.csv", options.feeds, path)

@@ -72,6 +72,8 @@ fn north_plant(more: Str) -> Text {
 
 const less_lean = "620,96.2,1.9,1.4,0.5\n"
 const in_band = "600,99.6,0.2,0.1,0.1\n"
+const less_lean_mix = "CH4 94.15%, C3H8 2.13%, CO2 1.86%, N2 1.37%, O2 0.49%"
+const less_lean_grant = "granted 420 g: 36.271 to 37.501 MJ/m3 ({less_lean_mix})"
 const lean_grant = "granted 431 g: 36.195 to 37.500 MJ/m3 ({north_mix})"
 
 fn with_north(settings: Str, readings: Str, scene: fn()) {
@@ -102,6 +104,35 @@ test "the totals count grants of 0 g and bad readings" with scenarios {
       "total: 1200 g at the start, 0 g delivered, 431 g granted",
       "end: 769 g in the tank",
     ]
+  })
+}
+
+test "only the grant that makes the tank low has a warning" with scenarios {
+  with_north(`"low_grams": 1338,`, lean + lean + in_band + less_lean + less_lean, () => {
+    result = run_north("--tank 2200")
+    expect result.exit_code == 0
+    expect result.stdout.lines() == [
+      "start: 2200 g in the tank, with a reserve of 500 g",
+      "north line 2: {lean_grant}, leaving 1769 g in the tank",
+      "north line 3: {lean_grant}, leaving 1338 g in the tank",
+      "warning: the tank is low, at 1338 g",
+      "north line 4: granted 0 g: the gas is already in band at 37.553 MJ/m3",
+      "north line 5: {less_lean_grant}, leaving 918 g in the tank",
+      "north line 6: refused: needs 420 g, but the tank has 418 g above its reserve",
+      "north: stopped: its feed has ended",
+      "total north: 1282 g, grants 4, refusals 1",
+      "total: 2200 g at the start, 0 g delivered, 1282 g granted",
+      "end: 918 g in the tank",
+    ]
+  })
+}
+
+test "a run that starts at or below the low mark warns at once, and not again" with scenarios {
+  (start, position, level) = each((999, 1, 999), (1000, 1, 1000), (1001, 2, 570))
+  with_north(`"low_grams": 1000,`, lean, () => {
+    log = run_north("--tank {start}").stdout
+    expect log.lines()[position] == "warning: the tank is low, at {level} g"
+    expect log.count("warning") == 1
   })
 }
 
@@ -318,6 +349,7 @@ test "the log agrees with the model for any settings" (
   period: Period,
   level_rate: Rate,
   reserve_rate: Rate,
+  low_rate: Rate?,
   drawn: [DrawnSkid; 3],
 ) with scenarios {
   skids = [0, 1, 2].map(i => ModelSkid {
@@ -337,6 +369,7 @@ test "the log agrees with the model for any settings" (
   plant = ModelPlant {
     level: 2 * level_rate * period,
     reserve: reserve_rate * period,
+    low: low_rate.map(rate => 2 * rate * period),
     period,
     skids,
   }

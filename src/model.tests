@@ -9,7 +9,13 @@ pub data Sample { flow: Int, methane: Int, carbon_dioxide: Int = 0, nitrogen: In
 // The band is in kJ/m3.
 pub data ModelSkid { name: Text, floor: Int, ceiling: Int, max_draw: Int, samples: List<Sample> }
 
-pub data ModelPlant { level: Int, reserve: Int, period: Int, skids: List<ModelSkid> }
+pub data ModelPlant {
+  level: Int,
+  reserve: Int,
+  period: Int,
+  low: Int? = none,
+  skids: List<ModelSkid>,
+}
 
 fn in_megajoules(kilojoules: Int) -> Text {
   "{kilojoules / 1000}.{(kilojoules % 1000).zero_pad(3)}"
@@ -22,6 +28,7 @@ pub fn settings_of(plant: ModelPlant) -> Text {
   })
 
   "\{\"reserve_grams\": {plant.reserve}, \"period_seconds\": {plant.period}, "
+    + (plant.low.map(grams => "\"low_grams\": {grams}, ") else "")
     + "\"skids\": [{skids.join(", ")}]}"
 }
 
@@ -110,6 +117,29 @@ fn check_composition(logged: Str, parts: [Int]) {
   }
 }
 
+fn number_after(words: Str, entry: Str) -> Int? { entry.cut_text(words).1?.cut(' ').0.to_int() }
+
+fn is_low(level: Int, plant: ModelPlant) -> Bool { plant.low is some(low) and level <= low }
+
+// Checks that the log's warnings are exactly those that its start and its grants call for.
+fn audit_warnings(log: [Text], plant: ModelPlant) {
+  var expected = List<Text>()
+  for entry in log.filter(entry => not entry.starts_with("warning")) {
+    expected.push(entry)
+    if entry.starts_with("start") and is_low(plant.level, plant) {
+      expected.push("warning: the tank is low, at {plant.level} g")
+    }
+
+    level = number_after("leaving ", entry) else continue
+    grams = number_after("granted ", entry) else panic("only a grant leaves a level")
+    if is_low(level, plant) and not is_low(level + grams, plant) {
+      expected.push("warning: the tank is low, at {level} g")
+    }
+  }
+
+  expect log == expected
+}
+
 // Replays the entries that answer readings. Each has to answer its skid's next reading, word for
 // word, as the tank then stood. Returns the level that they leave.
 pub fn audit_answers(log: [Text], plant: ModelPlant) -> Int {
@@ -136,7 +166,7 @@ pub fn audit_answers(log: [Text], plant: ModelPlant) -> Int {
 
 // The grams of each grant among these entries.
 fn grants_in(log: [Text]) -> List<Int> {
-  log.filter_map(entry => entry.cut_text(": granted ").1?.cut(' ').0.to_int())
+  log.filter_map(entry => number_after(": granted ", entry))
 }
 
 // The entries that have to close a log, added up from those above them.
@@ -165,5 +195,7 @@ pub fn audit(log: [Text], plant: ModelPlant) {
       == "{skid.name}: stopped: its feed has ended"
   }
 
-  expect log.size == 1 + closing.size + plant.skids.sum(skid => skid.samples.size + 1)
+  audit_warnings(log, plant)
+  expect log.count(entry => not entry.starts_with("warning"))
+    == 1 + closing.size + plant.skids.sum(skid => skid.samples.size + 1)
 }

@@ -14,7 +14,12 @@ pub data Skid { name: Name, band: Band, max_draw_grams: Grams }
 
 pub type Skids = List<Skid> where has_distinct_names(it), "two skids have the same name"
 
-pub data Plant { reserve_grams: Grams, period_seconds: Seconds, skids: Skids }
+pub data Plant {
+  reserve_grams: Grams,
+  period_seconds: Seconds,
+  low_grams: Grams? = none,
+  skids: Skids,
+}
 
 Plant is Json
 
@@ -22,5 +27,5 @@ fn has_distinct_names(skids: [Skid]) -> Bool {
   Set.of(skids.map(skid => skid.name)).size == skids.size
 }
 
-// No setting has a default and no unknown one is skipped, so a misspelled reserve can't be lost.
+// No unknown setting is skipped, so a misspelled one can't be lost.
 pub fn parse(source: [u8]) -> Plant { json.decode_strict<Plant>(source) }
