@@ -29,13 +29,7 @@ pub fn parse_reading(line: Line) -> Reading {
   // Part of a line can look like a valid reading, but of other gas than the skid has.
   claim if succeeds { line is :whole(_) }
 
-  bytes = match line {
-    :whole(bytes) => bytes
-    :unfinished(_) => fail BadReading { reason: "the line has no newline, so it may be cut short" }
-    :too_long => fail BadReading { reason: "the line is longer than {lines.max_bytes} bytes" }
-  }
-
-  text = bytes.utf8() else fail BadReading { reason: "the line isn't UTF-8" }
+  text = line.whole_text() catch e { fail BadReading { reason: e.reason } }
   readings = csv.decode<Reading>("{header}\n{text}", ',', csv.RecordOptions {
     trim_cells: true,
   }) catch e {

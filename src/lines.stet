@@ -17,6 +17,18 @@ pub fn Line.is_blank(self) -> Bool {
   }
 }
 
+pub data Unusable { reason: Text }
+
+pub fn Line.whole_text(self) -> Str {
+  claim if succeeds { self is :whole(_) }
+
+  match self {
+    :whole(bytes) => bytes.utf8() else fail Unusable { reason: "the line isn't UTF-8" }
+    :unfinished(_) => fail Unusable { reason: "the line has no newline, so it may be cut short" }
+    :too_long => fail Unusable { reason: "the line is longer than {max_bytes} bytes" }
+  }
+}
+
 // A line that's too long is handled at once, since it may never end.
 pub fn for_each<E>(take reader: io.Reader, handle: fn(Line) fails E | io.Error) {
   while reader.fill(1) > 0 {
