@@ -15,7 +15,7 @@ import ./totals { Tallies, Totals }
 // order of the skids. If the log can't be written, every skid stops, since nobody would hear of its
 // grants.
 pub fn run(plant: Plant, level: Grams, feeds: [Path], has_times: Bool) -> Bool {
-  with Tank = Contents(level, plant.reserve_grams),
+  with Tank = Contents(level, plant.reserve_grams, plant.capacity_grams),
       Turn = Semaphore(1),
       Logbook = Condition(has_times),
       Totals = Tallies() {
@@ -65,7 +65,9 @@ fn log_totals(skids: [Skid]) {
   }
 
   books = Tank.books()
-  log("total: {books.start} g at the start, 0 g delivered, {books.granted} g granted")
+  log(
+    "total: {books.start} g at the start, {books.delivered} g delivered, {books.granted} g granted"
+  )
   log("end: {books.level} g in the tank")
 }
 

@@ -16,11 +16,13 @@ claim never uses tank.request except [enrich]
 claim never uses enrich except [controller.answer]
 claim never uses controller.answer except [controller.run_skid]
 
-// The tank is made once, with the operator's level and reserve.
-claim before Contents.new(level, reserve) {
+// The tank is made once, with the operator's level, reserve and capacity.
+claim before Contents.new(level, reserve, capacity) {
   not Contents.new called
     and any cli.read<Options>(_, _, _, _, _) returned options { level == options.tank }
-    and any plant.parse(_) returned settings { reserve == settings.reserve_grams }
+    and any plant.parse(_) returned settings {
+      reserve == settings.reserve_grams and capacity == settings.capacity_grams
+    }
 }
 
 // Each skid runs with its own settings and feed, and the plant's period and low mark.
@@ -119,6 +121,10 @@ fn main() -> u8 {
   options = cli.read<Options>("enrich") catch e { return cli.report(e) }
   source = io.read(options.plant.path()) catch e { return report(2, "{e}") }
   settings = plant.parse(source) catch e { return report(2, "{options.plant.text()}: {e}") }
+  if settings.capacity_grams is some(capacity) and options.tank > capacity {
+    return report(2, "--tank {options.tank} is over the capacity of {capacity} g")
+  }
+
   feeds = feed_paths(settings.skids, options.feeds) catch e { return report(2, e.reason) }
   is_sound = controller.run(settings, options.tank, feeds, not options.no_times) catch _ {
     return report(3, "stopped, because the log can't be written")

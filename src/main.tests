@@ -228,6 +228,16 @@ test "nothing is granted if a setting is wrong" with scenarios {
   })
 }
 
+test "the tank may start full, but not over its capacity" with scenarios {
+  with_north(`"capacity_grams": 10000,`, lean, () => {
+    expect run_north("--tank 10000").exit_code == 0
+    expect run_north("--tank 10001") == CommandResult {
+      exit_code: 2,
+      stderr: "enrich: --tank 10001 is over the capacity of 10000 g\n",
+    }
+  })
+}
+
 test "each skid must have exactly one feed" with scenarios {
   (given, message) = each(
     ("feeds/north.csv", "no feed is called south.csv"),

@@ -17,6 +17,7 @@ pub type Skids = List<Skid> where has_distinct_names(it), "two skids have the sa
 pub data Plant {
   reserve_grams: Grams,
   period_seconds: Seconds,
+  capacity_grams: Grams? = none,
   low_grams: Grams? = none,
   skids: Skids,
 }

@@ -22,6 +22,14 @@ test "a plant's settings are read exactly" {
   }
 }
 
+test "the capacity and the low mark are optional, and in whole grams" {
+  both = parse(two_skids.replace("60,", `60, "capacity_grams": 9000, "low_grams": 0,`))
+  expect both.capacity_grams == 9000 and both.low_grams == 0
+  name = each("capacity_grams", "low_grams")
+  expect problem_with("60,", "60, \"{name}\": -1,") == "\"{name}\": must be at least 0"
+  expect problem_with("60,", "60, \"{name}\": 0.5,") == "\"{name}\": must be a whole number"
+}
+
 test "a wrong setting is refused, with its place and the reason" {
   expect problem_with("500", "-1") == `"reserve_grams": must be at least 0`
   expect problem_with("500", "0.5") == `"reserve_grams": must be a whole number`

@@ -1,16 +1,35 @@
 // The one propane tank that all the skids draw from.
+import ./delivery { Delivery }
 import ./gas { Grams }
 
-pub type Contents { start: Grams, reserve: Grams, level: Grams, granted: i128 = 0 }
-  claim @level == @start - @granted
-  // A tank that starts below its reserve gives nothing.
+pub type Contents {
+  start: Grams,
+  reserve: Grams,
+  capacity: Grams?,
+  level: Grams,
+  delivered: i128 = 0,
+  granted: i128 = 0,
+  accepted: Map<Text, Int> = Map(),  // the line of each accepted docket, by its lower case
+}
+  claim @level == @start + @delivered - @granted
+  claim if @capacity is some(most) { @level <= most }
+  // A tank that starts below its reserve gives nothing until it's above that.
   claim @level >= @reserve or @granted == 0
+  // The settings stay as they were, and no docket is forgotten.
+  claim every method {
+    @start == old @start
+      and @reserve == old @reserve
+      and @capacity == old @capacity
+      and every docket, line in old @accepted { @accepted.get(docket) == some(line) }
+  }
 
-pub fn Contents.new(level: Grams, reserve: Grams) -> Contents {
-  claim result.level == level and result.reserve == reserve
-  claim result.start == level and result.granted == 0
+pub fn Contents.new(level: Grams, reserve: Grams, capacity: Grams? = none) -> Contents {
+  require if capacity is some(most) { level <= most }
+  claim result.level == level and result.reserve == reserve and result.capacity == capacity
+  claim result.start == level and result.delivered == 0 and result.granted == 0
+  claim result.accepted.is_empty()
 
-  Contents { start: level, reserve, level }
+  Contents { start: level, reserve, capacity, level }
 }
 
 pub data Gauge { level: Grams, spare: Grams }
@@ -21,13 +40,13 @@ fn Contents.gauge(self) -> Gauge {
   Gauge { level: @level, spare: @spare() }
 }
 
-pub data Books { start: Grams, granted: i128, level: Grams }
+pub data Books { start: Grams, delivered: i128, granted: i128, level: Grams }
 
 fn Contents.books(self) -> Books {
-  claim result == Books { start: @start, granted: @granted, level: @level }
-  claim result.level == result.start - result.granted
+  claim result == Books { start: @start, delivered: @delivered, granted: @granted, level: @level }
+  claim result.level == result.start + result.delivered - result.granted
 
-  Books { start: @start, granted: @granted, level: @level }
+  Books { start: @start, delivered: @delivered, granted: @granted, level: @level }
 }
 
 fn Contents.spare(self) -> Grams { max(@level - @reserve, 0) }
@@ -42,7 +61,41 @@ fn Contents.withdraw(edit self, grams: Grams) {
   @granted += grams
 }
 
-pub locked port Tank = Contents { gauge, books, withdraw }
+pub type Receipt = accepted(level: Grams) | repeated(line: Int) | no_room(room: Grams)
+
+// Takes in all of the delivery at this line, or nothing. A tank with no capacity has no room.
+fn Contents.receive(edit self, load: Delivery, line: Int) -> Receipt {
+  spec key = load.docket.lower_ascii()
+  spec space = if old @capacity is some(most) { most - old @level } else { 0 }
+  claim match result {
+    :accepted(level) => not (old @accepted).has(key)
+      and @accepted.get(key) == some(line)
+      and level == @level == old @level + load.grams.value()
+      and @delivered == old @delivered + load.grams.value()
+    :repeated(first) => (old @accepted).get(key) == some(first)
+    :no_room(room) => not (old @accepted).has(key) and room == space < load.grams.value()
+  }
+
+  // A refusal changes nothing, and no delivery uses up another's docket.
+  claim result is :accepted(_) or identical(self, old self)
+  claim every other: Text {
+    other == key or @accepted.has(other) == (old @accepted).has(other)
+  }
+
+  docket = load.docket.lower_ascii()
+  if @accepted.get(docket) is some(first) { return :repeated(first) }
+
+  room = (@capacity else @level) - @level
+  grams = load.grams.to_u64() else return :no_room(room)
+  if grams > u64(room) { return :no_room(room) }
+
+  @accepted[docket] = line
+  @level += Int(grams)
+  @delivered += grams
+  :accepted(@level)
+}
+
+pub locked port Tank = Contents { gauge, books, withdraw, receive }
 
 // A grant comes with the level that it left, and a refusal with what the tank had above its
 // reserve.

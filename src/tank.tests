@@ -1,5 +1,7 @@
+import big
 import concurrency_check { Call, Timing }
 import cores
+import ./delivery { Docket }
 
 test "the tank gives down to its reserve and no further" with Tank = Contents(100, 30) {
   expect request(50) == :granted(50)
@@ -13,6 +15,33 @@ test "a tank that starts below its reserve gives nothing" with Tank = Contents(1
   expect request(1) == :refused(0)
   expect request(Int.max_value()) == :refused(0)
   expect request(0) == :granted(10)
+}
+
+fn deliver(docket: Docket, grams: Grams, line: Int) -> Receipt {
+  Tank.receive(Delivery { docket, grams: big.Nat.from_u64(u64(grams)) }, line)
+}
+
+test "a delivery goes in whole or not at all, and a docket only once"
+    with Tank = Contents(10, 30, 100) {
+  expect deliver("D-7", 50, 1) == :accepted(60)
+  expect deliver("D-8", 41, 2) == :no_room(40)
+  expect deliver("d-7", 41, 3) == :repeated(1)
+  expect deliver("d-8", 40, 4) == :accepted(100)
+  expect request(70) == :granted(30)
+  expect deliver("D-8", 1, 5) == :repeated(4)
+  expect Tank.books() == Books { start: 10, delivered: 90, granted: 70, level: 30 }
+}
+
+test "the books are exact past the largest Int" with Tank = Contents(0, 0, Int.max_value()) {
+  most = Int.max_value()
+  for line in 1..=3 {
+    expect deliver("D-{line}", most, line) == :accepted(most)
+    expect request(most) == :granted(0)
+  }
+
+  expect Tank.books().delivered == 3 * i128(most) and Tank.books().granted == 3 * i128(most)
+  grams = big.Nat.from_u64(1).shl(each(63, 64, 200))
+  expect Tank.receive(Delivery { docket: "D-4", grams }, 4) == :no_room(most)
 }
 
 // Small amounts make the skids compete for the last few grams.
@@ -58,4 +87,51 @@ test "of three skids that want the last propane, exactly one gets it" with Tank 
     expect answers.count(answer => answer == :granted(5)) == 1
     expect answers.count(answer => answer == :refused(0)) == 2
   })
+}
+
+type DocketIndex = Int where 0 <= it <= 3
+type Action = ask(Few) | bring(DocketIndex, Few)
+type Actions = List<Action> where it.size <= 4
+type Reply = answer(Answer) | receipt(Receipt)
+data ModelTank { level: Int, dockets: List<Int> = [] }
+
+// These are two dockets, each in two spellings. A delivery gives its docket's number as its line.
+fn perform(action: Action) -> Reply {
+  match action {
+    :ask(grams) => :answer(request(grams))
+    :bring(index, grams) => :receipt(deliver(["a", "A", "b", "B"][index], grams + 1, index / 2))
+  }
+}
+
+// The ticket's tank, with a reserve of 5 g and a capacity of 20 g.
+fn model_reply(edit model: ModelTank, action: Action) -> Reply {
+  match action {
+    :ask(grams) => {
+      if grams > 0 and model.level - grams < 5 { return :answer(:refused(max(model.level - 5, 0))) }
+      model.level -= grams
+      :answer(:granted(model.level))
+    }
+    :bring(index, grams) => {
+      if model.dockets.has(index / 2) { return :receipt(:repeated(index / 2)) }
+      if model.level + grams + 1 > 20 { return :receipt(:no_room(20 - model.level)) }
+      model.dockets.push(index / 2)
+      model.level += grams + 1
+      :receipt(:accepted(model.level))
+    }
+  }
+}
+
+test "deliveries and requests made at once are answered as if made one at a time" (
+  start: Few,
+  callers: [Actions; 3],
+) {
+  with Tank = Contents(start, 5, 20) {
+    calls = concurrency_check.merge(cores.map(callers, actions => {
+      actions.map(action => concurrency_check.call(action, Timing {}, made => perform(made)))
+    }))
+
+    expect concurrency_check.find_violation(ModelTank { level: start }, calls, (model, call) => {
+      call.result == model_reply(edit model, call.request)
+    }) is none
+  }
 }
