@@ -4,6 +4,7 @@ import semaphore { Semaphore }
 import tasks
 import ./feed
 import ./gas { Batch, Grams, Seconds }
+import ./intake { Intake }
 import ./lines { Line }
 import ./logbook { Condition, Entry, LogLost, Logbook, Turn, log }
 import ./plant { Plant, Skid }
@@ -11,27 +12,47 @@ import ./skid as skids { Outcome }
 import ./tank { Contents, Tank }
 import ./totals { Tallies, Totals }
 
-// Runs until every feed has ended, and returns whether all of them were sound. `feeds` is in the
-// order of the skids. If the log can't be written, every skid stops, since nobody would hear of its
-// grants.
-pub fn run(plant: Plant, level: Grams, feeds: [Path], has_times: Bool) -> Bool {
+// Runs until every feed has ended, and returns whether they and the deliveries were sound. `feeds`
+// is in the order of the skids. If the log can't be written, everything stops, since nobody would
+// hear of it.
+pub fn run(
+  plant: Plant,
+  level: Grams,
+  feeds: [Path],
+  take deliveries: Intake?,
+  has_times: Bool,
+) -> Bool {
   with Tank = Contents(level, plant.reserve_grams, plant.capacity_grams),
       Turn = Semaphore(1),
       Logbook = Condition(has_times),
       Totals = Tallies() {
-    run_skids(plant, feeds)
+    run_plant(plant, feeds, deliveries)
   }
+}
+
+fn run_plant(plant: Plant, feeds: [Path], take deliveries: Intake?) -> Bool {
+  log_start(plant)
+  is_sound = match take deliveries {
+    none => run_skids(plant, feeds)
+    some(source) => run_with_deliveries(plant, feeds, source)
+  }
+
+  log_totals(plant.skids)
+  is_sound
+}
+
+fn run_with_deliveries(plant: Plant, feeds: [Path], take deliveries: Intake) -> Bool {
+  deliveries.answer_all()
+  run_skids(plant, feeds) and deliveries.is_sound
 }
 
 fn run_skids(plant: Plant, feeds: [Path]) -> Bool {
   require feeds.size == plant.skids.size
 
-  log_start(plant)
-  soundness = tasks.map_index(
-    feeds.size,
-    i => run_skid(plant.skids[i], plant.period_seconds, plant.low_grams, feeds[i]),
-  )
-  log_totals(plant.skids)
+  soundness = tasks.map_index(feeds.size, i => {
+    run_skid(plant.skids[i], plant.period_seconds, plant.low_grams, feeds[i])
+  })
+
   soundness.all(is_sound => is_sound)
 }
 

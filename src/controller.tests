@@ -69,7 +69,7 @@ fn run_busy_plant(reader: TroubledReader) -> Bool {
 
   settings = plant.parse(model.settings_of(busy_plant()))
   with Stdout = reader, Turn = Semaphore(1), Logbook = Condition(has_times: true) {
-    run_skids(settings, ["north.csv", "south.csv", "west.csv"])
+    run_plant(settings, ["north.csv", "south.csv", "west.csv"], none)
   }
 }
 

@@ -29,13 +29,25 @@ pub fn Line.whole_text(self) -> Str {
   }
 }
 
-// A line that's too long is handled at once, since it may never end.
+pub unique type Lines { reader: io.Reader, is_in_long_line: Bool = false }
+
+pub fn Lines.new(take reader: io.Reader) -> Lines { Lines { reader } }
+
+// A line that's too long is returned at once, since it may never end. If this is canceled, nothing
+// is lost, and it can be called again.
+pub fn Lines.next(edit self) -> Line? {
+  if @is_in_long_line { skip_line(edit @reader) }
+  @is_in_long_line = false
+  if @reader.fill(1) == 0 { return none }
+
+  line = read(edit @reader)
+  @is_in_long_line = line is :too_long
+  line
+}
+
 pub fn for_each<E>(take reader: io.Reader, handle: fn(Line) fails E | io.Error) {
-  while reader.fill(1) > 0 {
-    line = read(edit reader)
-    handle(line)
-    if line is :too_long { skip_line(edit reader) }
-  }
+  var input = Lines(reader)
+  while input.next() is some(line) { handle(line) }
 }
 
 // A line that's too long is left unread.

@@ -1,12 +1,13 @@
-// enrich PLANT FEED... --tank GRAMS [--no-times]
+// enrich PLANT FEED... --tank GRAMS [--deliveries PATH] [--no-times]
 import cli
 import io
 import semaphore { Semaphore }
 import system
 import ./controller
 import ./gas { Grams }
+import ./intake { Intake }
 import ./logbook
-import ./plant { Skid }
+import ./plant { Plant, Skid }
 import ./skid { enrich }
 import ./tank { Contents, Tank }
 
@@ -15,6 +16,9 @@ claim never uses Tank.withdraw except [tank.request]
 claim never uses tank.request except [enrich]
 claim never uses enrich except [controller.answer]
 claim never uses controller.answer except [controller.run_skid]
+
+// It comes in only by a line of the deliveries.
+claim never uses Tank.receive except [intake.answer_line]
 
 // The tank is made once, with the operator's level, reserve and capacity.
 claim before Contents.new(level, reserve, capacity) {
@@ -35,11 +39,16 @@ claim before controller.run_skid(skid, seconds, low, path) {
     }
 }
 
-// A request or a write is made only in a turn, and only while no entry has been lost. Turns share
-// one permit, and `controller.answer` claims that a request and its entry are in the same turn.
+// A request, a delivery or a write is made only in a turn, and only while no entry has been lost.
+// Turns share one permit, and `controller.answer` claims that a request and its entry are in the
+// same turn.
 claim before Semaphore.new(permits) { permits == 1 and not Semaphore.new called }
 
 claim before enrich(_, _) inside semaphore.with_permit {
+  last logbook.Condition.is_lost returned false
+}
+
+claim before Tank.receive(_, _) inside semaphore.with_permit {
   last logbook.Condition.is_lost returned false
 }
 
@@ -54,7 +63,7 @@ claim never uses Stdout except [logbook.write, cli.read, cli.report]
 
 // However long a feed's line is, no skid asks to hold more than a little of it.
 claim before io.Reader.fill(_, bytes) { bytes <= 4096 }
-claim never uses files.read except [io.read, io.reader, io.Reader.fill]
+claim never uses files.read except [io.read, io.stat, io.reader, io.Reader.fill]
 
 claim before io.read(path, _) {
   any cli.read<Options>(_, _, _, _, _) returned options { path == options.plant.path() }
@@ -65,10 +74,13 @@ data Options {
   plant: cli.File,        // a JSON file with the reserve, and each skid's band and maximum draw
   feeds: List<cli.File>,  // each skid's readings, in a file or a named pipe called NAME.csv
   tank: Grams,            // the grams of propane that are in the tank now
+  deliveries: cli.File?,  // a file or a named pipe with DOCKET,GRAMS on each line
   no_times: Bool,         // leave the time off each entry of the log
 }
 
-Options is cli.Cli { plant as "PLANT", feeds as "FEED", tank as "--tank GRAMS" }
+Options is cli.Cli {
+  plant as "PLANT", feeds as "FEED", tank as "--tank GRAMS", deliveries as "--deliveries PATH"
+}
 
 data WrongFeeds { reason: Text }
 
@@ -113,6 +125,21 @@ fn feed_paths(skids: [Skid], feeds: [cli.File]) -> List<Path> {
   paths
 }
 
+data WrongDeliveries { reason: Text }
+
+fn open_deliveries(settings: Plant, file: cli.File?) -> Intake? {
+  path = try file?.path()
+  if settings.capacity_grams is none {
+    fail WrongDeliveries { reason: "--deliveries needs the plant to have capacity_grams" }
+  }
+
+  if settings.skids.any(skid => skid.name == intake.name) {
+    fail WrongDeliveries { reason: "--deliveries can't be used with a skid named {intake.name}" }
+  }
+
+  intake.open(path) catch e { fail WrongDeliveries { reason: "{e}" } }
+}
+
 fn report(exit_code: u8, message: Str) -> u8 {
   io.report(exit_code, "enrich: {system.unquoted_line(message)}")
 }
@@ -126,9 +153,17 @@ fn main() -> u8 {
   }
 
   feeds = feed_paths(settings.skids, options.feeds) catch e { return report(2, e.reason) }
-  is_sound = controller.run(settings, options.tank, feeds, not options.no_times) catch _ {
+  deliveries = open_deliveries(settings, options.deliveries) catch e { return report(2, e.reason) }
+  is_sound = controller.run(
+    settings,
+    options.tank,
+    feeds,
+    deliveries,
+    not options.no_times,
+  ) catch _ {
     return report(3, "stopped, because the log can't be written")
   }
 
-  if is_sound { 0 } else { report(1, "some readings couldn't be used, as the log says") }
+  input = if options.deliveries is none { "readings" } else { "readings or deliveries" }
+  if is_sound { 0 } else { report(1, "some {input} couldn't be used, as the log says") }
 }

@@ -136,6 +136,117 @@ test "a run that starts at or below the low mark warns at once, and not again" w
   })
 }
 
+const capacity = `"capacity_grams": 10000,`
+
+fn run_with_dockets(level: Int, dockets: Str) -> CommandResult {
+  write_file("dockets.txt", dockets)
+  run_north("--tank {level} --deliveries dockets.txt")
+}
+
+test "a delivery is there for the first request, and the tank can get low again" with scenarios {
+  with_north(capacity + `"low_grams": 1500,`, lean + less_lean + lean, () => {
+    result = run_with_dockets(400, "D-7,1500\n")
+    expect result.exit_code == 0
+    expect result.stdout.lines() == [
+      "start: 400 g in the tank, with a reserve of 500 g",
+      "warning: the tank is low, at 400 g",
+      "deliveries line 1: accepted D-7: 1500 g, making 1900 g in the tank",
+      "north line 2: {lean_grant}, leaving 1469 g in the tank",
+      "warning: the tank is low, at 1469 g",
+      "north line 3: {less_lean_grant}, leaving 1049 g in the tank",
+      "north line 4: {lean_grant}, leaving 618 g in the tank",
+      "north: stopped: its feed has ended",
+      "total north: 1282 g, grants 3, refusals 0",
+      "total: 400 g at the start, 1500 g delivered, 1282 g granted",
+      "end: 618 g in the tank",
+    ]
+  })
+}
+
+test "a docket is accepted once, and may be sent again until it is" with scenarios {
+  with_north(capacity, lean, () => {
+    result = run_with_dockets(400, "D-7,5000\nD-8,9000\nd-7,5000\n\n D-8 , 4600 \nD-9,1\n")
+    expect result.exit_code == 0
+    expect result.stdout.lines() == [
+      "start: 400 g in the tank, with a reserve of 500 g",
+      "deliveries line 1: accepted D-7: 5000 g, making 5400 g in the tank",
+      "deliveries line 2: refused: D-8 brings 9000 g, but the tank has room for 4600 g",
+      "deliveries line 3: refused: d-7 was accepted at line 1",
+      "deliveries line 5: accepted D-8: 4600 g, making 10000 g in the tank",
+      "deliveries line 6: refused: D-9 brings 1 g, but the tank has room for 0 g",
+      "north line 2: {lean_grant}, leaving 9569 g in the tank",
+      "north: stopped: its feed has ended",
+      "total north: 431 g, grants 1, refusals 0",
+      "total: 400 g at the start, 9600 g delivered, 431 g granted",
+      "end: 9569 g in the tank",
+    ]
+  })
+}
+
+test "a delivery that's cut short is refused, and none lifts the reserve" with scenarios {
+  with_north(capacity + `"low_grams": 1000,`, lean + less_lean + "600,91,5,3.2,0.8\n", () => {
+    result = run_with_dockets(100, "T1,300\r\nT2,520\r\nT3,50")
+    expect result.exit_code == 1
+    expect result.stdout.lines() == [
+      "start: 100 g in the tank, with a reserve of 500 g",
+      "warning: the tank is low, at 100 g",
+      "deliveries line 1: accepted T1: 300 g, making 400 g in the tank",
+      "deliveries line 2: accepted T2: 520 g, making 920 g in the tank",
+      "deliveries line 3: refused: bad delivery: the line has no newline, so it may be cut short",
+      "north line 2: refused: needs 431 g, but the tank has 420 g above its reserve",
+      "north line 3: {less_lean_grant}, leaving 500 g in the tank",
+      "north line 4: refused: needs 1054 g, which is over the skid's maximum draw",
+      "north: stopped: its feed has ended",
+      "total north: 420 g, grants 1, refusals 2",
+      "total: 100 g at the start, 820 g delivered, 420 g granted",
+      "end: 500 g in the tank",
+    ]
+  })
+}
+
+test "only a bad delivery makes the exit code 1, and the next line is still read" with scenarios {
+  huge = "1" + "0".repeat(30)
+  (line, reason, exit_code) = each(
+    ("A,{huge}", "A was accepted at line 1", 0),
+    ("B,{huge}", "B brings {huge} g, but the tank has room for 9999 g", 0),
+    ("a,0", "bad delivery: the grams must be a whole number above zero", 1),
+    ("B".repeat(9000) + ",1", "bad delivery: the line is longer than 4096 bytes", 1),
+  )
+  with_north(capacity, "", () => {
+    result = run_with_dockets(0, "a,1\n{line}\nb,2\n")
+    expect result.exit_code == exit_code
+    expect result.stdout.lines()[2] == "deliveries line 2: refused: {reason}"
+    expect result.stdout.lines()[3] == "deliveries line 3: accepted b: 2 g, making 3 g in the tank"
+  })
+}
+
+test "nothing runs if the deliveries can't be taken" with scenarios {
+  (settings, path, message) = each(
+    ("", "north.csv", "--deliveries needs the plant to have capacity_grams"),
+    (capacity, "missing.txt", `"missing.txt": no such file or folder`),
+    (capacity, "dockets", `"dockets": it's a folder`),
+  )
+  with_north(settings, lean, () => {
+    write_file("dockets/today.txt", "D-7,5000\n")
+    expect run_north("--tank 1200 --deliveries {path}")
+      == CommandResult { exit_code: 2, stderr: "enrich: {message}\n" }
+  })
+}
+
+test "a skid may be named deliveries only in a run that takes none" with scenarios {
+  with_north(capacity, "", () => {
+    write_file("plant.json", north_plant(capacity).replace("north", "deliveries"))
+    write_file("deliveries.csv", header + lean)
+    write_file("dockets.txt", "")
+    command = "plant.json deliveries.csv --tank 1200"
+    expect run_command(command).exit_code == 0
+    expect run_command("{command} --deliveries dockets.txt") == CommandResult {
+      exit_code: 2,
+      stderr: "enrich: --deliveries can't be used with a skid named deliveries\n",
+    }
+  })
+}
+
 test "a bad reading is refused, and its skid goes on" with scenarios {
   with_feeds(header + "\"600\n\r\n600,100,0,0,0\n", header, () => {
     result = run_command("plant.json {feeds} --tank 1000")
@@ -229,7 +340,7 @@ test "nothing is granted if a setting is wrong" with scenarios {
 }
 
 test "the tank may start full, but not over its capacity" with scenarios {
-  with_north(`"capacity_grams": 10000,`, lean, () => {
+  with_north(capacity, lean, () => {
     expect run_north("--tank 10000").exit_code == 0
     expect run_north("--tank 10001") == CommandResult {
       exit_code: 2,
