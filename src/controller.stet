@@ -34,16 +34,11 @@ fn run_plant(plant: Plant, feeds: [Path], take deliveries: Intake?) -> Bool {
   log_start(plant)
   is_sound = match take deliveries {
     none => run_skids(plant, feeds)
-    some(source) => run_with_deliveries(plant, feeds, source)
+    some(source) => source.run_with(() => run_skids(plant, feeds))
   }
 
   log_totals(plant.skids)
   is_sound
-}
-
-fn run_with_deliveries(plant: Plant, feeds: [Path], take deliveries: Intake) -> Bool {
-  deliveries.answer_all()
-  run_skids(plant, feeds) and deliveries.is_sound
 }
 
 fn run_skids(plant: Plant, feeds: [Path]) -> Bool {

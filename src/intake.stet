@@ -1,45 +1,137 @@
 // Reads the deliveries, offers each to the tank and logs its answer.
 import io
 import semaphore
+import tasks
 import ./delivery { Delivery }
 import ./lines { Line, Lines }
-import ./logbook { Entry, log }
+import ./logbook { Entry, LogLost, log }
 import ./tank { Receipt, Tank }
 
 // Its entries begin with this, as a skid's do with its name.
 pub const name = "deliveries"
 
-pub unique type Intake { input: Lines, lines_read: Int = 0, pub readonly is_sound: Bool = true }
+// When the skids have ended, this is how long the pipe is still read, and for how many lines. The
+// shortest delivery has 4 bytes, and the pipe and its reader each hold 64 KB.
+const last_call = 100ms
+const max_waiting_lines = 32_768
+
+// How long to leave a pipe that has ended with nothing in it. One with no name, such as a shell's
+// <(…), would do that again at once, for ever.
+const idle_pause = 50ms
+
+pub unique type Intake {
+  path: Path,
+  is_pipe: Bool,
+  input: Lines,
+  lines_read: Int = 0,
+  has_bad_line: Bool = false,
+  problem: io.Error? = none,  // why nothing more can be read
+}
 
 data NumberedLine { number: Int, line: Line }
+
+const skids_ended = tasks.Notify.new()
+
+type Progress { is_done: Bool = false }
+
+fn Progress.have_ended(self) -> Bool { @is_done }
+
+fn Progress.mark_ended(edit self) {
+  @is_done = true
+  skids_ended.wake_all()
+}
+
+shared port Skids = Progress { have_ended, mark_ended }
 
 pub fn open(path: Path) -> Intake {
   // A folder would open, and fail only once the run had begun.
   if io.stat(path)?.kind == :folder { fail io.error(path, :is_folder) }
-  Intake { input: Lines(io.reader(path)) }
+  reader = io.reader(path)
+  Intake { path, is_pipe: reader.size() is none, input: Lines(reader) }
 }
 
-// Answers every line. If they can't be read, only the deliveries stop.
-pub fn Intake.answer_all(edit self) {
-  {
-    while @next() is some(next) { @answer(next) }
-  } catch io.Error(problem) {
-    @is_sound = false
-    log("{name}: stopped: {problem}")
+// Answers a plain file before the skids run, or a pipe while they do. Returns whether both the
+// skids and the deliveries were sound.
+pub fn Intake.run_with<E>(take self, run_skids: concurrent fn() -> Bool fails E | LogLost) -> Bool {
+  are_skids_sound = if @is_pipe {
+    with Skids = Progress {} {
+      tasks.all(
+        () => @answer_pipe(),
+        () => {
+          is_sound = run_skids()
+          Skids.mark_ended()
+          is_sound
+        },
+      ).1
+    }
+  } else {
+    @answer_file()
+    run_skids()
   }
+
+  are_skids_sound and not @has_bad_line and @problem is none
 }
 
-// Returns the next line that isn't blank.
+fn Intake.answer_file(edit self) {
+  while @next() is some(next) { @answer(next) }
+  @log_problem()
+}
+
+fn Intake.answer_pipe(edit self) {
+  // The skids' end interrupts only the wait for a line, so one that has been read gets its answer.
+  while not Skids.have_ended() and @problem is none and not tasks.is_canceled() {
+    if tasks.cancel_on_wake(skids_ended, () => @next()) is some(next) { @answer(next) }
+  }
+
+  // What's still in the pipe is read first and answered afterward, so a slow log can't cut it
+  // short.
+  var waiting = List<NumberedLine>()
+  tasks.limit_waits(last_call, () => {
+    while waiting.size < max_waiting_lines and @next() is some(next) { waiting.push(next) }
+  })
+
+  for next in waiting { @answer(next) }
+  @log_problem()
+}
+
+fn Intake.log_problem(self) {
+  if @problem is some(problem) { log("{name}: stopped: {problem}") }
+}
+
+// Returns the next line that isn't blank, or none if there are no more or the wait was interrupted.
 fn Intake.next(edit self) -> NumberedLine? {
-  loop {
-    line = try @input.next()
-    @lines_read += 1
-    if not line.is_blank() { return NumberedLine { number: @lines_read, line } }
+  while @problem is none and tasks.yield_now() {
+    {
+      if @input.next() is some(line) {
+        @lines_read += 1
+        if not line.is_blank() { return NumberedLine { number: @lines_read, line } }
+      } else if @is_pipe {
+        @reopen()
+      } else {
+        return none
+      }
+    } catch e {
+      if not tasks.is_canceled() { @problem = e }
+    }
   }
+
+  none
+}
+
+// Once its writers have gone, only a new reader waits for the next. The old one is closed after
+// that has opened, since a pipe with no reader would drop what a quick writer had sent meanwhile.
+fn Intake.reopen(edit self) {
+  if @input.position() == 0 { _ = tasks.sleep(idle_pause) }
+  reader = io.reader(@path)
+  if reader.size() is not none { fail io.error(@path, :changed) }
+  @input = Lines(reader)
 }
 
 fn Intake.answer(edit self, next: NumberedLine) {
-  if not answer_line(next.number, next.line) { @is_sound = false }
+  if not answer_line(next.number, next.line) { @has_bad_line = true }
+
+  // A backlog of deliveries mustn't hold up the skids.
+  if tasks.sleep(0s) is not :woke { fail LogLost {} }
 }
 
 // Logs the answer to one line, and returns whether it was a valid delivery.

@@ -33,6 +33,8 @@ pub unique type Lines { reader: io.Reader, is_in_long_line: Bool = false }
 
 pub fn Lines.new(take reader: io.Reader) -> Lines { Lines { reader } }
 
+pub fn Lines.position(self) -> Int { @reader.position() }
+
 // A line that's too long is returned at once, since it may never end. If this is canceled, nothing
 // is lost, and it can be called again.
 pub fn Lines.next(edit self) -> Line? {

@@ -1,0 +1,118 @@
+#!/bin/sh
+# Sends deliveries down a named pipe while a skid runs, from writers that come and go.
+set -eu
+
+fail() { echo "$1, but the log ends: $(tail -n 8 log)"; exit 1; }
+
+wait_for_log() {
+  for _ in $(seq 400); do
+    if grep -qF -- "$1" log; then return; fi
+    sleep 0.05
+  done
+  fail "expected '$1'"
+}
+
+cat > plant.json <<END
+{"reserve_grams": 500, "period_seconds": 60, "capacity_grams": 1000000, "skids": [
+  {"name": "north", "band": {"floor": 37.5, "ceiling": 39}, "max_draw_grams": 900}
+]}
+END
+
+start() {
+  rm -f north.csv dockets
+  mkfifo north.csv dockets
+  : > log
+  timeout 60 "$PROGRAM" plant.json north.csv --tank 400 --no-times --deliveries dockets > log &
+  controller=$!
+  trap 'kill "$controller"' EXIT
+  exec 3<> north.csv
+  echo flow,methane,carbon_dioxide,nitrogen,oxygen >&3
+  wait_for_log start:
+}
+
+# Ends the skid's feed, and checks the exit code.
+finish() {
+  exec 3>&-
+  code=0
+  wait "$controller" || code=$?
+  trap - EXIT
+  [ "$code" = "$1" ] || fail "expected exit code $1, and not $code"
+}
+
+send_reading() { echo 600,96,2,1.5,0.5 >&3; }
+
+# A silent pipe holds up no skid, and a delivery is there for the next request.
+start
+send_reading
+wait_for_log 'north line 2: refused: needs 431 g, but the tank has 0 g above its reserve'
+echo D-7,5000 > dockets
+wait_for_log 'deliveries line 1: accepted D-7: 5000 g, making 5400 g in the tank'
+send_reading
+wait_for_log 'north line 3: granted 431 g'
+
+# A writer that leaves in the middle of a line doesn't spoil the next one's.
+: > dockets
+printf '\nD-8,50' > dockets
+wait_for_log 'deliveries line 3: refused: bad delivery: the line has no newline'
+echo d-7,1 > dockets
+wait_for_log 'deliveries line 4: refused: d-7 was accepted at line 1'
+
+# A writer that stays, in the middle of a line, doesn't keep the run from ending.
+exec 4> dockets
+printf 'D-8,' >&4
+send_reading
+wait_for_log 'north line 4: granted 431 g'
+printf '60\nD-9,7' >&4
+wait_for_log 'deliveries line 5: accepted D-8: 60 g'
+finish 1
+exec 4>&-
+[ "$(tail -n 4 log)" = "north: stopped: its feed has ended
+total north: 862 g, grants 2, refusals 1
+total: 400 g at the start, 5060 g delivered, 862 g granted
+end: 4598 g in the tank" ] || fail "expected the totals"
+
+# Three writers race to send the same dockets, opening the pipe for each. Then comes more than the
+# pipe holds, and the feed ends while that's still waiting.
+start
+writers=
+for docket in d D d; do
+  for i in $(seq 1000); do echo "$docket-$i,$i" > dockets; done &
+  writers="$writers $!"
+done
+for _ in $(seq 500); do send_reading; done
+for writer in $writers; do wait "$writer"; done
+seq 20000 | sed 's/$/,1/' > dockets
+finish 0
+awk '
+function fail(why) { print why ": " $0; failed = 1; exit 1 }
+BEGIN { level = 400 }
+$1 == "deliveries" && $3 != ++lines ":" { fail("out of order") }
+$4 == "accepted" { level += $6; if (accepted[tolower($5)]++) fail("accepted twice") }
+$4 == "granted" { level -= $5 }
+/ g in the tank$/ && $(NF - 4) != level { fail("the wrong level") }
+END { if (!failed && lines != 23000) fail("some deliveries have no answer") }
+' log
+wait_for_log 'total: 400 g at the start, 520500 g delivered'
+
+# A writer that never pauses holds up no skid either, whatever it sends.
+for flood in 'yes D-1,1' 'yes ""' 'cat /dev/zero'; do
+  start
+  sh -c "exec $flood" > dockets 2> /dev/null 3>&- &
+  writer=$!
+  sleep 0.1
+  send_reading
+  wait_for_log 'north line 2:'
+  if [ "$flood" = 'cat /dev/zero' ]; then finish 1; else finish 0; fi
+  wait "$writer" || true
+done
+
+# If the pipe is removed, the log says so, and the skid goes on.
+start
+exec 4> dockets
+rm dockets
+echo D-7,5000 >&4
+exec 4>&-
+wait_for_log 'deliveries: stopped: "dockets": no such file or folder'
+send_reading
+wait_for_log 'north line 2: granted 431 g'
+finish 1
