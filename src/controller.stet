@@ -14,7 +14,7 @@ import ./totals { Tallies, Totals }
 
 // Runs until every feed has ended, and returns whether they and the deliveries were sound. `feeds`
 // is in the order of the skids. If the log can't be written, everything stops, since nobody would
-// hear of it.
+// hear of it. A cancel is taken as a signal to stop, and the log is still closed with its totals.
 pub fn run(
   plant: Plant,
   level: Grams,
@@ -31,13 +31,21 @@ pub fn run(
 }
 
 fn run_plant(plant: Plant, feeds: [Path], take deliveries: Intake?) -> Bool {
-  log_start(plant)
+  tasks.uncanceled(forever, () => log_start(plant))
   is_sound = match take deliveries {
     none => run_skids(plant, feeds)
     some(source) => source.run_with(() => run_skids(plant, feeds))
+  } catch tasks.CancelReason(_) {
+    false
   }
 
-  log_totals(plant.skids)
+  // A signal is noticed only at a wait.
+  is_stopping = tasks.sleep(0s) is not :woke
+  tasks.uncanceled(forever, () => {
+    if is_stopping { log("stopping: on a signal") }
+    log_totals(plant.skids)
+  })
+
   is_sound
 }
 
@@ -107,12 +115,14 @@ fn run_skid(skid: Skid, seconds: Seconds, low: Grams?, feed_path: Path) -> Bool 
       if not answer(skid, seconds, low, line_number, line) { is_sound = false }
 
       // A skid with a backlog mustn't empty the tank before the others have had a turn.
-      if tasks.sleep(0s) is not :woke { fail LogLost {} }
+      _ = tasks.sleep(0s)
     }
   }) catch e {
     match e {
       LogLost(lost) => fail lost
+      tasks.CancelReason(reason) => fail reason
       feed.WrongHeader(problem) => log("{skid.name}: stopped: {problem}")
+      // If the read was only canceled, so is this entry.
       io.Error(problem) => log("{skid.name}: stopped: {problem}")
     }
 

@@ -3,19 +3,21 @@ import sim
 import system { FakeDisk, FsError }
 import ./model { ModelPlant, ModelSkid, Sample }
 
-// Three skids that all draw propane, until the tank is down to its reserve in their third round.
+// The tank starts low, and deliveries bring it to 2,000 g. Then three skids all draw propane, until
+// it's down to its reserve in their third round.
 fn busy_plant() -> ModelPlant {
   samples = [96, 97, 95].map(methane => Sample { flow: 500, methane, nitrogen: 100 - methane })
   skids = ["north", "south", "west"].map(name => {
     ModelSkid { name, floor: 37_500, ceiling: 39_000, max_draw: 900, samples }
   })
 
-  ModelPlant { level: 2000, reserve: 500, period: 40, low: 1500, skids }
+  deliveries: List<(Text, Int)> = [("a", 600), ("A", 1), ("b", 5000), ("b", 400)]
+  ModelPlant { level: 1000, reserve: 500, period: 40, low: 1500, capacity: 3000, deliveries, skids }
 }
 
-// The start, a warning, the tank's total and the end, and each skid's three answers, its stop and
-// its total.
-const entry_count = 19
+// The start, four deliveries, two warnings, the tank's total and the end, and each skid's three
+// answers, its stop and its total.
+const entry_count = 24
 
 // What the log's reader has been given.
 type Pages { entries: List<Text> = [], refused: List<Text> = [], writes: Int = 0 }
@@ -45,7 +47,7 @@ TroubledReader is Stdout {
     if Received.begin_write() == @troubled_write {
       _ = tasks.sleep(@delay)
 
-      // The tank has given nothing beyond the entry that's being written.
+      // The tank has given and taken nothing beyond the entry that's being written.
       expect Tank.gauge().level == model.audit_answers(Received.all() + entries, busy_plant())
       if @failure is some(reason) {
         Received.refuse(entries)
@@ -59,7 +61,7 @@ TroubledReader is Stdout {
 }
 
 with Fs, Disk, FileInfo, FileControl = FakeDisk.new(), Received = Pages {}
-with Tank = Contents(2000, 500), Totals = Tallies()
+with Tank = Contents(1000, 500, 3000), Totals = Tallies()
 
 fn run_busy_plant(reader: TroubledReader) -> Bool {
   skids = busy_plant().skids
@@ -67,9 +69,10 @@ fn run_busy_plant(reader: TroubledReader) -> Bool {
     Fs.files["{skid.name}.csv"] = model.feed_of(skid).into_bytes()
   }
 
+  Fs.files["dockets.txt"] = model.dockets_of(busy_plant()).into_bytes()
   settings = plant.parse(model.settings_of(busy_plant()))
   with Stdout = reader, Turn = Semaphore(1), Logbook = Condition(has_times: true) {
-    run_plant(settings, ["north.csv", "south.csv", "west.csv"], none)
+    run_plant(settings, ["north.csv", "south.csv", "west.csv"], intake.open("dockets.txt"))
   }
 }
 
@@ -94,10 +97,28 @@ test "nothing more is granted or logged once an entry is lost" {
     == model.audit_answers(Received.all() + Received.refusals(), busy_plant())
 }
 
+test "a signal during any entry lets nothing more happen, and the totals still agree" {
+  interrupted = each(0..entry_count)
+  reader = TroubledReader { troubled_write: interrupted, delay: 1h }
+  simulate(only: [], () => {
+    _ = tasks.cancel_when(() => run_busy_plant(reader), () => { _ = tasks.sleep(30m) })
+  })
+
+  // Totals that have begun are only finished.
+  log = Received.all()
+  if interrupted >= entry_count - 5 { return model.audit(log, busy_plant()) }
+
+  model.audit_stopped(log, busy_plant())
+  expect log[interrupted + 1..].first_where(entry => not entry.starts_with("warning"))
+    == "stopping: on a signal"
+  expect log.last() == "end: {Tank.gauge().level} g in the tank"
+}
+
 // A real write often finishes without letting other tasks run, so here none takes any time.
 test "skids with a backlog take turns, even if the log never makes them wait" {
   sim.set_max_delay(0ms)
   expect run_busy_plant(TroubledReader { troubled_write: entry_count, delay: 0s })
   turns = Received.all().filter(entry => entry.contains(" line ")).map(entry => entry.cut(' ').0)
-  expect turns.join(" ") == "north south west north south west north south west"
+  expect turns.join(" ")
+    == "deliveries ".repeat(4) + "north south west north south west north south west"
 }

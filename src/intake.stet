@@ -52,7 +52,10 @@ pub fn open(path: Path) -> Intake {
 
 // Answers a plain file before the skids run, or a pipe while they do. Returns whether both the
 // skids and the deliveries were sound.
-pub fn Intake.run_with<E>(take self, run_skids: concurrent fn() -> Bool fails E | LogLost) -> Bool {
+pub fn Intake.run_with<E>(
+  take self,
+  run_skids: concurrent fn() -> Bool fails E | LogLost | tasks.CancelReason,
+) -> Bool {
   are_skids_sound = if @is_pipe {
     with Skids = Progress {} {
       tasks.all(
@@ -131,7 +134,7 @@ fn Intake.answer(edit self, next: NumberedLine) {
   if not answer_line(next.number, next.line) { @has_bad_line = true }
 
   // A backlog of deliveries mustn't hold up the skids.
-  if tasks.sleep(0s) is not :woke { fail LogLost {} }
+  _ = tasks.sleep(0s)
 }
 
 // Logs the answer to one line, and returns whether it was a valid delivery.

@@ -1,6 +1,7 @@
 // The log on standard output, which tasks take turns to write.
 import io
 import semaphore { Semaphore }
+import tasks
 import time
 
 pub data LogLost {}
@@ -38,16 +39,18 @@ pub fn log(text: Str) { record(() => Entry { text }) }
 
 // Does `act` and logs the entry that it returns, all in one turn. A write waits for the log's
 // reader, and no other task acts meanwhile, so the entries are in the order of the acts. Once an
-// entry has been lost, this fails without acting.
+// entry has been lost, or if the task is canceled before its turn, this fails without acting.
 pub fn record(act: nonblocking fn() -> Entry) {
   semaphore.with_permit(Turn, () => {
     if Logbook.is_lost() { fail LogLost {} }
     entry = act()
-    write(entry.text)
-    if entry.warning is some(warning) { write(warning) }
-  }) catch _ {
-    fail LogLost {}
-  }
+
+    // What's been done has to be logged, even after a signal, or the totals wouldn't agree.
+    tasks.uncanceled(forever, () => {
+      write(entry.text)
+      if entry.warning is some(warning) { write(warning) }
+    })
+  })
 }
 
 // A print would end the program without a word if the reader had gone, where this fails.

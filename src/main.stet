@@ -2,6 +2,7 @@
 import cli
 import io
 import semaphore { Semaphore }
+import sockets
 import system
 import ./controller
 import ./gas { Grams }
@@ -144,6 +145,10 @@ fn report(exit_code: u8, message: Str) -> u8 {
   io.report(exit_code, "enrich: {system.unquoted_line(message)}")
 }
 
+// After a signal, this is how long the log's reader has to take the last entries. The program has
+// to end within 10 s.
+const grace = 8s
+
 fn main() -> u8 {
   options = cli.read<Options>("enrich") catch e { return cli.report(e) }
   source = io.read(options.plant.path()) catch e { return report(2, "{e}") }
@@ -153,15 +158,19 @@ fn main() -> u8 {
   }
 
   feeds = feed_paths(settings.skids, options.feeds) catch e { return report(2, e.reason) }
-  deliveries = open_deliveries(settings, options.deliveries) catch e { return report(2, e.reason) }
-  is_sound = controller.run(
-    settings,
-    options.tank,
-    feeds,
-    deliveries,
-    not options.no_times,
-  ) catch _ {
+  var deliveries = open_deliveries(settings, options.deliveries) catch e {
+    return report(2, e.reason)
+  }
+
+  (is_sound, signal) = sockets.until_signal([:int, :term], grace, () => {
+    controller.run(settings, options.tank, feeds, deliveries.take(), not options.no_times)
+  }) catch _ {
     return report(3, "stopped, because the log can't be written")
+  }
+
+  if signal is some(received) {
+    Signals.exit_with_signal(received)
+    return 0
   }
 
   input = if options.deliveries is none { "readings" } else { "readings or deliveries" }

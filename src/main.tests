@@ -377,7 +377,9 @@ fn run_audited(plant: ModelPlant) -> List<Text> {
 
   // The feeds are named in the opposite order to the skids.
   names = plant.skids.reversed().map(skid => "{skid.name}.csv").join(" ")
-  result = run_command("plant.json {names} --tank {plant.level}")
+  write_file("dockets.txt", model.dockets_of(plant))
+  deliveries = if plant.capacity is none { "" } else { "--deliveries dockets.txt" }
+  result = run_command("plant.json {names} --tank {plant.level} {deliveries}")
   expect result.exit_code == 0
   model.audit(entries(result), plant)
   entries(result)
@@ -464,6 +466,7 @@ type Trace = Int where 0 <= it <= 3
 type Total = Int where 99 <= it <= 101
 data DrawnSample { flow: SmallFlow, inert: [Trace; 3], total: Total }
 type DrawnSamples = List<DrawnSample> where it.size <= 5
+type DrawnLoads = List<(Trace, Rate)> where it.size <= 5
 data DrawnSkid { floor: Floor, width: Width, max_rate: Rate, samples: DrawnSamples }
 
 test "the log agrees with the model for any settings" (
@@ -471,6 +474,8 @@ test "the log agrees with the model for any settings" (
   level_rate: Rate,
   reserve_rate: Rate,
   low_rate: Rate?,
+  room_rate: Rate?,
+  loads: DrawnLoads,
   drawn: [DrawnSkid; 3],
 ) with scenarios {
   skids = [0, 1, 2].map(i => ModelSkid {
@@ -487,10 +492,14 @@ test "the log agrees with the model for any settings" (
     }),
   })
 
+  deliveries =
+    loads.map(((docket, rate)) => (Text(["d-1", "D-1", "D-2", "d1"][docket]), (rate + 1) * period))
   plant = ModelPlant {
     level: 2 * level_rate * period,
     reserve: reserve_rate * period,
     low: low_rate.map(rate => 2 * rate * period),
+    capacity: room_rate.map(rate => 2 * (level_rate + rate) * period),
+    deliveries: if room_rate is none { [] } else { deliveries },
     period,
     skids,
   }

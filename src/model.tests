@@ -14,6 +14,8 @@ pub data ModelPlant {
   reserve: Int,
   period: Int,
   low: Int? = none,
+  capacity: Int? = none,
+  deliveries: List<(Text, Int)> = [],  // each one's docket and grams
   skids: List<ModelSkid>,
 }
 
@@ -28,6 +30,7 @@ pub fn settings_of(plant: ModelPlant) -> Text {
   })
 
   "\{\"reserve_grams\": {plant.reserve}, \"period_seconds\": {plant.period}, "
+    + (plant.capacity.map(grams => "\"capacity_grams\": {grams}, ") else "")
     + (plant.low.map(grams => "\"low_grams\": {grams}, ") else "")
     + "\"skids\": [{skids.join(", ")}]}"
 }
@@ -38,6 +41,10 @@ pub fn feed_of(skid: ModelSkid) -> Text {
   })
 
   header + lines.join("")
+}
+
+pub fn dockets_of(plant: ModelPlant) -> Text {
+  plant.deliveries.map(((docket, grams)) => "{docket},{grams}\n").join("")
 }
 
 // The log's lines, without their times.
@@ -107,6 +114,24 @@ fn model_answer(plant: ModelPlant, skid: ModelSkid, sample: Sample, level: Int) 
   ("granted {grams} g: {values} (), leaving {level - grams} g in the tank", grams)
 }
 
+// What the log should say of the next delivery, and the grams that it should add. `taken` has the
+// grams that each earlier one added.
+fn model_receipt(plant: ModelPlant, taken: [Int], level: Int) -> (Text, Int) {
+  (docket, grams) = plant.deliveries[taken.size]
+  for i, added in taken {
+    if added > 0 and plant.deliveries[i].0.upper_ascii() == docket.upper_ascii() {
+      return ("refused: {docket} was accepted at line {i + 1}", 0)
+    }
+  }
+
+  capacity = plant.capacity else panic("deliveries need a capacity")
+  if level + grams > capacity {
+    return ("refused: {docket} brings {grams} g, but the tank has room for {capacity - level} g", 0)
+  }
+
+  ("accepted {docket}: {grams} g, making {level + grams} g in the tank", grams)
+}
+
 // The log rounds each percentage to 2 places, and a tie may go either way.
 fn check_composition(logged: Str, parts: [Int]) {
   shares = logged.split_text(", ").list()
@@ -140,11 +165,19 @@ fn audit_warnings(log: [Text], plant: ModelPlant) {
   expect log == expected
 }
 
-// Replays the entries that answer readings. Each has to answer its skid's next reading, word for
+// Replays the entries that answer lines. Each has to answer the next line of its source, word for
 // word, as the tank then stood. Returns the level that they leave.
 pub fn audit_answers(log: [Text], plant: ModelPlant) -> Int {
-  var level = plant.level, answered = plant.skids.map(_ => 0)
+  var level = plant.level, answered = plant.skids.map(_ => 0), taken = List<Int>()
   for entry in log.filter(entry => entry.contains(" line ")) {
+    if entry.starts_with("deliveries ") {
+      (receipt, added) = model_receipt(plant, taken, level)
+      taken.push(added)
+      level += added
+      expect entry == "deliveries line {taken.size}: {receipt}"
+      continue
+    }
+
     index = plant.skids.find_where(skid => skid.name == entry.cut(' ').0)
       else panic("an entry begins with its skid")
     skid = plant.skids[index]
@@ -178,8 +211,10 @@ fn closing_entries(log: [Text], plant: ModelPlant) -> List<Text> {
     "total {skid.name}: {grants.sum()} g, grants {grants.size}, refusals {refusals}"
   })
 
+  delivered = log.filter_map(entry => number_after(": ", try entry.cut_text(": accepted").1)).sum()
+  granted = grants_in(log).sum()
   totals + [
-    "total: {plant.level} g at the start, 0 g delivered, {grants_in(log).sum()} g granted",
+    "total: {plant.level} g at the start, {delivered} g delivered, {granted} g granted",
     "end: {audit_answers(log, plant)} g in the tank",
   ]
 }
@@ -195,7 +230,24 @@ pub fn audit(log: [Text], plant: ModelPlant) {
       == "{skid.name}: stopped: its feed has ended"
   }
 
+  expect log.count(entry => entry.starts_with("deliveries line ")) == plant.deliveries.size
   audit_warnings(log, plant)
   expect log.count(entry => not entry.starts_with("warning"))
-    == 1 + closing.size + plant.skids.sum(skid => skid.samples.size + 1)
+    == 1 + closing.size + plant.deliveries.size + plant.skids.sum(skid => skid.samples.size + 1)
+}
+
+// Checks the log of a run that a signal stopped before it came to its totals.
+pub fn audit_stopped(log: [Text], plant: ModelPlant) {
+  expect log.first() == "start: {plant.level} g in the tank, with a reserve of {plant.reserve} g"
+  closing = ["stopping: on a signal"] + closing_entries(log, plant)
+  expect log.last_items(closing.size) == closing
+  audit_warnings(log, plant)
+
+  // Only a skid that had answered all of its feed says that it has stopped.
+  for entry in log[1..log.size - closing.size] {
+    expect entry.contains(" line ") or entry.starts_with("warning") or plant.skids.any(skid => {
+      entry == "{skid.name}: stopped: its feed has ended"
+        and log.count(other => other.starts_with("{skid.name} line ")) == skid.samples.size
+    })
+  }
 }
