@@ -68,6 +68,8 @@ fn log_start(plant: Plant) {
 }
 
 fn low_warning(level: Grams, low: Grams?) -> Text? {
+  claim (result is not none) == (low is some(mark) and level <= mark)
+
   mark = try low
   if level <= mark { "warning: the tank is low, at {level} g" } else { none }
 }

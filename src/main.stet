@@ -11,6 +11,7 @@ import ./logbook
 import ./plant { Plant, Skid }
 import ./skid { enrich }
 import ./tank { Contents, Tank }
+import ./totals { Tallies, Totals }
 
 // Propane leaves the tank in only one way, so the claims along that way cover every grant.
 claim never uses Tank.withdraw except [tank.request]
@@ -20,6 +21,17 @@ claim never uses controller.answer except [controller.run_skid]
 
 // It comes in only by a line of the deliveries.
 claim never uses Tank.receive except [intake.answer_line]
+
+claim before intake.open(path) {
+  any cli.read<Options>(_, _, _, _, _) returned options {
+    options.deliveries is some(file) and path == file.path()
+  }
+}
+
+// The skids' totals begin once, and change only as a line of a feed is answered.
+claim before Tallies.new() { not Tallies.new called }
+claim never uses Totals.count_grant except [controller.answer]
+claim never uses Totals.count_refusal except [controller.answer]
 
 // The tank is made once, with the operator's level, reserve and capacity.
 claim before Contents.new(level, reserve, capacity) {

@@ -1,5 +1,6 @@
 #!/bin/sh
-# Sends deliveries down a named pipe while a skid runs, from writers that come and go.
+# Sends deliveries down a named pipe while a skid runs, from writers that come and go, and
+# last from a long plain file.
 set -eu
 
 fail() { echo "$1, but the log ends: $(tail -n 8 log)"; exit 1; }
@@ -116,3 +117,22 @@ wait_for_log 'deliveries: stopped: "dockets": no such file or folder'
 send_reading
 wait_for_log 'north line 2: granted 431 g'
 finish 1
+
+# A delivery whose entry is lost ends the run, though the skid's feed stays open.
+rm north.csv
+mkfifo north.csv dockets short_log
+timeout 60 "$PROGRAM" plant.json north.csv --tank 400 --deliveries dockets > short_log 2> err &
+controller=$!
+trap 'kill "$controller"' EXIT
+head -n 1 short_log > log
+echo D-7,5000 > dockets
+finish 3
+
+# A long plain file is answered in full before the skid starts. Every other line is a repeat.
+rm north.csv dockets
+printf 'flow,methane,carbon_dioxide,nitrogen,oxygen\n600,96,2,1.5,0.5\n' > north.csv
+awk 'BEGIN { for (i = 0; i < 200000; i++) print "D-" i ",4\nd-" i ",4" }' > dockets
+"$PROGRAM" plant.json north.csv --tank 400 --no-times --deliveries dockets > log
+[ "$(sed -n 400001p log)" = 'deliveries line 400000: refused: d-199999 was accepted at line 399999' ] \
+  || fail "expected every delivery to be answered first"
+wait_for_log 'total: 400 g at the start, 800000 g delivered, 431 g granted'
