@@ -2,7 +2,8 @@
 
 Runs a landfill gas plant's upgrading skids at once, each as its own task. For each reading of its
 gas, a skid works out how much propane brings the blend into its heating-value band, and asks one
-shared tank for that. Every grant and refusal goes to the log on standard output.
+shared tank for that. Tankers can refill the tank meanwhile. Every grant, delivery and refusal goes to
+the log on standard output.
 
     stet build
     tmp/main example/plant.json example/*.csv --tank 1200
@@ -16,23 +17,33 @@ It prints this, with the time in UTC before each line, though the two skids may 
     south line 3: refused: needs 661 g, which is over the skid's maximum draw
     north: stopped: its feed has ended
     south: stopped: its feed has ended
+    total north: 431 g, grants 1, refusals 1
+    total south: 0 g, grants 1, refusals 1
+    total: 1200 g at the start, 0 g delivered, 431 g granted
     end: 769 g in the tank
+
+`--no-times` leaves the times off.
 
 ## What it reads
 - **The plant** is a JSON file such as [example/plant.json](example/plant.json). It has the tank's
   reserve, the seconds of gas that each reading stands for, and each skid's band in MJ/m3 and maximum
-  draw for one reading.
+  draw for one reading. It may also have the tank's `capacity_grams`, and `low_grams`. A start at or
+  below that, or a grant that takes the tank down to it, is followed by a warning in the log.
 - **A feed** for each skid is called NAME.csv, like [example/north.csv](example/north.csv). It has
   that header, and then a reading on each line: the flow in m3/h, and the gas in percent by volume.
   The last line needs its newline too, or it's refused as possibly cut short.
   For live readings, make it a named pipe, keep that open, and send each line in one write. A silent
   feed holds up no other skid.
 - **`--tank`** is the grams in the tank at the start. Nothing is saved, so give it afresh each run.
+- **`--deliveries PATH`** needs a capacity, and has `DOCKET,GRAMS` on each line. A delivery goes in whole
+  if there's room and its docket hasn't been accepted in this run. A plain file is answered before any
+  skid starts. A named pipe is answered as lines arrive, so `echo D-7,5000 > PATH` works at any time.
 
-It ends when every feed has. It exits with 0 even if requests were refused, with 1 if a feed or a
-reading was unusable, with 2 if a setting was wrong and nothing ran, and with 3 if the log couldn't be
-written, as when its disk is full or its reader has gone. [NOTES.md](NOTES.md) has the units, the limits
-and the open questions.
+It ends when every feed has. It exits with 0 even if requests or deliveries were refused, with 1 if a
+feed, a reading or a delivery was unusable, with 2 if a setting was wrong and nothing ran, and with 3 if
+the log couldn't be written, as when its disk is full or its reader has gone. At Ctrl-C or SIGTERM it
+stops, logs its totals and ends by that signal, within 10 s even if nobody is reading the log.
+[NOTES.md](NOTES.md) has the units, the limits and the open questions.
 
 ## How sure it is
 **Proved of each request,** in exact arithmetic, for every valid reading and setting:
@@ -45,28 +56,45 @@ and the open questions.
 - The reason for that refusal is true, and so are the grams that it needs, the grams that the tank can
   spare and the level that a grant leaves. Putting them into words is only tested.
 
-**Proved of the whole program,** from the settings and readings as they were parsed:
-- The tank starts with the operator's level and reserve, and propane leaves it only by a skid's request.
+**Proved of the tank,** after any series of deliveries and grants:
+- Its level is exactly the start, plus what was delivered, less what was granted. It's never above the
+  capacity, and once any propane has been granted, it's never below the reserve.
+- A delivery goes in whole, or changes nothing. It's refused only if its docket was accepted or there's
+  no room, and the line or the room that the refusal gives is true.
+- No docket is accepted twice, in any mix of upper and lower case.
+
+**Proved of the whole program,** from the settings, readings and deliveries as they were parsed:
+- The tank starts with the operator's level, reserve and capacity. Propane leaves it only by a skid's
+  request, and comes in only by a delivery's line.
 - A skid reads the feed that has its name. Each reading is dosed with that skid's band and maximum, and
   the plant's period. That every skid runs, and answers each of its lines just once, is only
   tested.
-- A request and the write of its entry are made in one turn at a lock, and the entry describes that
-  request's outcome. That the lock admits one task at a time, which keeps the log in order and stops
-  grants while its reader is stalled, is only tested.
-- A failed write marks the log as lost for good, and each request and each write first finds that it
-  isn't marked.
-- A line that's marked as unfinished or too long is never taken as a reading, and a skid never asks for
-  more than 4,096 bytes of its feed at once. Finding where lines end is only tested.
+- A request or a delivery and the write of its entry are made in one turn at a lock, and the entry
+  describes its outcome. That the lock admits one task at a time, which keeps the log in order and stops
+  grants and deliveries while its reader is stalled, is only tested.
+- A grant has a warning after it, in the same turn, just when it takes the level from above the low mark
+  to at or below it. The warning at the start is only tested.
+- A line that a skid answers is counted once in that skid's total, as a grant of its grams or as a
+  refusal. Printing the totals is only tested.
+- A failed write marks the log as lost for good, and each turn that makes a request, a delivery or a
+  write first finds that it isn't marked.
+- A line that's marked as unfinished or too long is never taken as a reading or a delivery, and no more
+  than 4,096 bytes of either are asked for at once. Finding where lines end is only tested.
 
 **Checked on every withdrawal:** that the tank can spare it, so no grant takes it below its reserve.
 A skid looks at the tank and withdraws in one atomic step, so that this check never stops the program.
 
 **Only tested:**
-- Requests that race are answered as if made one at a time, and skids with a backlog take turns.
-- Parsing the command line, the plant and the feeds, and the exit codes. A feed that's cut at any byte
-  gets only the grants of its whole lines.
+- Requests and deliveries that race are answered as if made one at a time, and skids with a backlog take
+  turns.
+- Parsing the command line, the plant, the feeds and the deliveries, and the exit codes. A feed that's cut
+  at any byte gets only the grants of its whole lines.
+- Each line of the deliveries is answered once, also from a real pipe whose writers race, leave in the
+  middle of a line or never pause.
 - The log's wording, heating values and compositions. Whole logs are compared with a separate model,
-  under generated settings and readings.
+  under generated settings, readings and deliveries.
 - A whole run whose log stalls or fails, at each of its entries, and on a real pipe.
+- Stopping at a signal, with totals that agree with the log. That's tried during each entry of a run, and
+  with real signals when the program is idle, busy or stalled.
 
 The heating values and propane's density are taken as given.
