@@ -172,6 +172,7 @@ fn answer(skid: Skid, seconds: Seconds, low: Grams?, line_number: Int, line: Lin
     Totals.count_grant.calls.size + Totals.count_refusal.calls.size == 1
   }
 
+  claim after skids.enrich(_, _) returned :granted(_, _) { Totals.count_grant called }
   claim before Totals.count_grant(name, counted) {
     name == skid.name
       and last skids.enrich returned outcome
