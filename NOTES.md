@@ -1,14 +1,10 @@
 # Notes
 
 ## Open questions
-- **What if a writer leaves the deliveries pipe in the middle of a line?** That line is refused as
-  unfinished, as at the end of a feed, and the next writer starts a new one. But a pipe shows this only
-  while it has no writer. If another has it open already, or opens it before the program looks, the two
-  lines join: `D-` and then `D-7,5000` is accepted as `D-D-7`. So send each line in one write.
-- **What happens to deliveries that are still in the pipe when the last feed ends?** They're answered
-  before the totals, since their writers were told that they went through. The program reads on for
-  0.1 s to find them, and takes at most 32,768, which is more than a pipe holds. Later ones get no
-  answer, and nor does a line that has only partly arrived.
+- **What should a skid get when it can reach its band, but not its whole margin?** The ceiling, its
+  maximum draw or the reserve may be in the way, and rule 4 says that it isn't refused. It gets the most
+  whole grams that all three allow, as that's nearest to its aim. So it can land right at its ceiling,
+  or take the last of the propane. The other choice is to give it only what reaches its floor.
 
 ## Rules that must always hold
 1. However deliveries and requests interleave, no grant takes the tank below its reserve, and the tank
@@ -17,18 +13,25 @@
 3. A skid that gets a grant lands inside its band, as computed from the granted amount.
 4. A skid that can't reach its band gets nothing rather than part, and one that can is not refused.
 5. A skid never asks for more than its maximum draw.
-6. A skid whose gas already meets its band asks for zero.
+6. A skid whose gas already meets its band asks for zero, even if it's short of its margin.
 7. The log has every grant, delivery and refusal, with its reason, in the order that the tank saw them.
    Only a run's last entry can be lost or cut short. Propane flows only on a whole entry, so the log's
    level is the true one.
 8. A reading or a delivery counts only once its line has ended.
 9. A delivery goes in whole or not at all, and no docket is accepted twice in a run.
 10. The totals and `end` agree with the entries above them, also after a signal.
+11. No grant is larger than the fewest whole grams that reach the skid's floor plus its margin.
+12. A plant with no margins, or with margins of zero, gets just the fewest whole grams that reach each
+    floor, and the same answers as before there were margins.
 
 ## Other rules
 - Each reading stands for one period. A grant is the propane for that period's gas, and a skid's
   maximum draw is per reading.
-- A skid asks for the fewest whole grams that reach its floor. For a margin, raise the floor.
+- A skid with lean gas aims for its floor plus its margin, with the fewest whole grams that get there.
+  If its ceiling, its maximum draw or the reserve allows fewer, it gets the most that they allow, so
+  long as that reaches its floor.
+- A margin is zero or more, with up to 3 decimal places, and may be wider than its band.
+- A reading is never refused for its margin. A refusal's grams are those that reach the floor.
 - Heating values are gross, in MJ/m3 of ideal gas at 15 °C and 101.325 kPa, and flows are at the same
   conditions.
 - Methane gives 37.704 MJ/m3, and propane 93.936 MJ/m3 at 1,865 g/m3. The other gases don't burn.
@@ -49,11 +52,14 @@
   and its skid goes on from the next newline.
 - A last line with no newline is refused, even in a plain file, since it may be cut short.
 - Each line has to be sent in one write. On a pipe that's held open, part of a line joins the next.
+- If a writer leaves the deliveries pipe in the middle of a line, that line is refused as unfinished, and
+  the next writer starts a new one. But if another has the pipe open already, or opens it before the
+  program looks, the two lines join: `D-` and then `D-7,5000` is accepted as `D-D-7`.
 - A plain file is read only as far as it went at the start. Live lines need a named pipe.
 - Readings are answered as they arrive, with no wait between periods. Skids with a backlog take turns.
 - Every skid has exactly one feed, and a name made of lower-case letters, digits, - and _.
-- Every setting but `capacity_grams` and `low_grams` is required, and an unknown one is an error.
-  Settings are read once, at the start.
+- Every setting but `capacity_grams`, `low_grams` and `margin` is required, and an unknown one is an
+  error. Settings are read once, at the start.
 - `--tank` can't be over the capacity. `--deliveries` needs a capacity, a path that can be opened and
   isn't a folder, and a plant with no skid named `deliveries`.
 - A delivery's grams are digits alone, of any size. Blank, overlong and unfinished lines are treated as
@@ -62,6 +68,9 @@
   accepted, or the tank has no room for it. Only the first makes the exit code 1.
 - A plain file of deliveries is answered in full before any skid starts. A pipe takes turns with the
   skids, and outlives its writers, with line numbers running on.
+- Deliveries that are still in the pipe when the last feed ends are answered before the totals. The
+  program reads on for 0.1 s to find them, and takes at most 32,768, which is more than a pipe holds.
+  Later ones get no answer, and nor does a line that has only partly arrived.
 - If the deliveries can't be read any more, as when their pipe is removed, the log says
   `deliveries: stopped:` and why. The skids go on, and the exit code is 1.
 - The tank's warning comes right after a start at or below `low_grams`, or a grant that takes the level
