@@ -12,7 +12,7 @@ pub type Outcome =
 
 // Works out what the batch needs, and asks the tank for that.
 pub fn enrich(skid: Skid, batch: Batch) -> Outcome {
-  claim before tank.request(asked) {
+  claim before tank.request(_, asked) {
     lands_in(skid.band, batch, asked)
       and asked <= skid.max_draw_grams
       and (asked == 0 or not lands_in(skid.band, batch, 0))
@@ -46,8 +46,8 @@ pub fn enrich(skid: Skid, batch: Batch) -> Outcome {
 
   match dosing.dose(batch, skid.band, skid.max_draw_grams) {
     :unreachable(obstacle) => :unreachable(obstacle)
-    :ask(grams) => match tank.request(grams) {
-      :granted(level) => :granted(grams, level)
+    :ask(grams) => match tank.request(grams, grams) {
+      :granted(given, level) => :granted(given, level)
       :refused(spare) => :tank_too_low(grams, spare)
     }
   }

@@ -97,24 +97,27 @@ fn Contents.receive(edit self, load: Delivery, line: Int) -> Receipt {
 
 pub locked port Tank = Contents { gauge, books, withdraw, receive }
 
-// A grant comes with the level that it left, and a refusal with what the tank had above its
-// reserve.
-pub type Answer = granted(level: Grams) | refused(spare: Grams)
+// A grant comes with its grams and the level that it left, and a refusal with what the tank had
+// above its reserve.
+pub type Answer = granted(grams: Grams, level: Grams) | refused(spare: Grams)
 
-// Takes all of `grams` from the tank, or nothing.
-pub fn request(grams: Grams) -> Answer {
-  claim before Tank.withdraw(taken) { taken == grams }
-  claim Tank.withdraw.calls.size == if result is :granted(_) { 1 } else { 0 }
-  claim last Tank.gauge returned gauge and (result is :granted(_)) == (grams <= gauge.spare)
+// Takes as much of `wanted` as the tank can spare, or nothing if that's less than `needed`.
+pub fn request(needed: Grams, wanted: Grams) -> Answer {
+  require needed <= wanted
+  claim before Tank.withdraw(taken) { needed <= taken <= wanted }
+  claim if result is :granted(grams, _) { Tank.withdraw(grams) called }
+  claim Tank.withdraw.calls.size == if result is :granted(_, _) { 1 } else { 0 }
+  claim last Tank.gauge returned gauge and (result is :granted(_, _)) == (needed <= gauge.spare)
   claim last Tank.gauge returned gauge and match result {
-    :granted(level) => level == gauge.level - grams
+    :granted(grams, level) => grams == min(wanted, gauge.spare) and level == gauge.level - grams
     :refused(spare) => spare == gauge.spare
   }
 
   atomic Tank {
     gauge = Tank.gauge()
-    if grams > gauge.spare { return :refused(gauge.spare) }
+    if needed > gauge.spare { return :refused(gauge.spare) }
+    grams = min(wanted, gauge.spare)
     Tank.withdraw(grams)
-    :granted(gauge.level - grams)
+    :granted(grams, gauge.level - grams)
   }
 }
