@@ -8,7 +8,11 @@ pub type Limit = HeatingValue where 0 <= it < gas.propane_heating_value
 pub data Band { floor: Limit, ceiling: Limit }
   where floor <= ceiling, "the floor is above the ceiling"
 
-pub type Dose = ask(Grams) | unreachable(Obstacle)
+// How far above its floor a skid aims when it blends in propane.
+pub type Margin = HeatingValue where it >= 0
+
+// The needed grams reach the band, and the wanted ones come as near to the margin as the skid can.
+pub type Dose = ask(needed: Grams, wanted: Grams) | unreachable(Obstacle)
 
 pub type Obstacle =
   | too_rich           // The gas is above the ceiling, and propane only raises it.
@@ -17,24 +21,29 @@ pub type Obstacle =
   // Reaching the floor takes this much, which is more than the skid may draw.
   | over_maximum(Grams)
 
-pub fn dose(batch: Batch, band: Band, max_draw: Grams) -> Dose {
+pub fn dose(batch: Batch, band: Band, margin: Margin, max_draw: Grams) -> Dose {
   claim never panics
-  claim if result is :ask(grams) { lands_in(band, batch, grams) and grams <= max_draw }
-  claim if lands_in(band, batch, 0) { result is :ask(0) }
-
-  // No propane is wasted, and no skid is turned away if some amount would do.
-  claim every other: Grams {
-    if other <= max_draw and lands_in(band, batch, other) {
-      result is :ask(grams) and grams <= other
+  claim if result is :ask(needed, wanted) {
+    needed <= wanted <= max_draw and every grams: Grams {
+      if needed <= grams <= wanted { lands_in(band, batch, grams) }
     }
   }
 
-  claim if result is :ask(grams) { is_fewest(band, batch, grams) }
+  claim if lands_in(band, batch, 0) { result is :ask(0, 0) }
+
+  // No skid is turned away if some amount would do.
+  claim every other: Grams {
+    if other <= max_draw and lands_in(band, batch, other) {
+      result is :ask(needed, _) and needed <= other
+    }
+  }
+
+  claim if result is :ask(needed, _) { is_fewest(band, batch, needed) }
   claim if result is :unreachable(obstacle) { is_true_of(obstacle, band, batch, max_draw) }
 
   unblended = batch.blend(0)
   if unblended.is_above(band.ceiling) { return :unreachable(:too_rich) }
-  if not unblended.is_below(band.floor) { return :ask(0) }
+  if not unblended.is_below(band.floor) { return :ask(0, 0) }
   if batch.reading.flow == 0 { return :unreachable(:no_flow) }
 
   grams = grams_to_reach(batch, band.floor)
@@ -51,25 +60,35 @@ pub fn dose(batch: Batch, band: Band, max_draw: Grams) -> Dose {
 
   if batch.blend(grams).is_above(band.ceiling) { return :unreachable(:overshoots(grams)) }
   if grams > max_draw { return :unreachable(:over_maximum(grams)) }
-  :ask(grams)
+  :ask(grams, min(grams_for_margin(batch, band, margin), max_draw))
 }
 
-// The energy that the gas lacks has to come from what each gram has above the floor.
-fn grams_to_reach(batch: Batch, floor: Limit) -> Grams {
-  require batch.reading.flow > 0, batch.blend(0).is_below(floor)
+// The fewest grams that reach the floor plus the margin, or else the most that stay under the
+// ceiling.
+fn grams_for_margin(batch: Batch, band: Band, margin: Margin) -> Grams {
+  require batch.reading.flow > 0, batch.blend(0).is_below(band.floor)
+
+  aim = if margin < band.ceiling - band.floor { band.floor + margin } else { band.ceiling }
+  grams = grams_to_reach(batch, aim)
+  if batch.blend(grams).is_above(band.ceiling) { grams - 1 } else { grams }
+}
+
+// The energy that the gas lacks has to come from what each gram has above the limit.
+fn grams_to_reach(batch: Batch, limit: Limit) -> Grams {
+  require batch.reading.flow > 0, batch.blend(0).is_below(limit)
   claim never panics
-  claim excess_over(floor.units, batch, result) >= 0
-  claim result >= 1 and excess_over(floor.units, batch, result - 1) < 0
+  claim excess_over(limit.units, batch, result) >= 0
+  claim result >= 1 and excess_over(limit.units, batch, result - 1) < 0
 
   unblended = batch.blend(0)
-  shortfall = batch.volume() * (unblended.volume * floor.units - unblended.energy)
-  surplus_per_gram = unblended.volume * gas.gram_volume * (gas.propane_heating_value - floor).units
+  shortfall = batch.volume() * (unblended.volume * limit.units - unblended.energy)
+  surplus_per_gram = unblended.volume * gas.gram_volume * (gas.propane_heating_value - limit).units
   prove surplus_per_gram >= 990_000 * gas.gram_volume
-  grams = shortfall.div_round(surplus_per_gram, :ceiling) else panic("propane is above any floor")
+  grams = shortfall.div_round(surplus_per_gram, :ceiling) else panic("propane is above any limit")
   prove grams >= 1
 
   // The blend's excess is a straight line in the grams, so rounding up finds where it reaches 0.
-  prove excess_over(floor.units, batch, grams) == grams * surplus_per_gram - shortfall
+  prove excess_over(limit.units, batch, grams) == grams * surplus_per_gram - shortfall
 
   Int(grams)
 }

@@ -1,6 +1,6 @@
 // What the operators set, as it's written in the plant's JSON file.
 import json { Json }
-import ./dosing { Band }
+import ./dosing { Band, Margin }
 import ./gas { Grams, Seconds }
 
 const name_characters = ascii_set_where(c => c is 'a'..='z' | '0'..='9' | '-' | '_')
@@ -10,7 +10,7 @@ pub type Name = Text
   where it.size > 0 and it.bytes.all(c => name_characters.has(c)),
     "must be made of lower-case letters, digits, - and _"
 
-pub data Skid { name: Name, band: Band, max_draw_grams: Grams }
+pub data Skid { name: Name, band: Band, margin: Margin = 0, max_draw_grams: Grams }
 
 pub type Skids = List<Skid> where has_distinct_names(it), "two skids have the same name"
 
@@ -28,5 +28,15 @@ fn has_distinct_names(skids: [Skid]) -> Bool {
   Set.of(skids.map(skid => skid.name)).size == skids.size
 }
 
+// A Decimal is also read from a string such as "0.2", but a margin has to be written as a number.
+data WrittenMargin { margin: F64 = 0 }
+data WrittenMargins { skids: List<WrittenMargin> }
+
+WrittenMargins is Json
+
 // No unknown setting is skipped, so a misspelled one can't be lost.
-pub fn parse(source: [u8]) -> Plant { json.decode_strict<Plant>(source) }
+pub fn parse(source: [u8]) -> Plant {
+  settings = json.decode_strict<Plant>(source)
+  _ = json.decode<WrittenMargins>(source)
+  settings
+}

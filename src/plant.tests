@@ -30,6 +30,23 @@ test "the capacity and the low mark are optional, and in whole grams" {
   expect problem_with("60,", "60, \"{name}\": 0.5,") == "\"{name}\": must be a whole number"
 }
 
+test "each skid has its own margin, which is zero if it's left out" {
+  settings = parse(two_skids.replace("39},", `39}, "margin": 0.125,`))
+  expect settings.skids[0].margin == 0.125 and settings.skids[1].margin == 0
+}
+
+test "a margin that's negative, too fine or not a number is refused by name" {
+  (margin, reason) = each(
+    ("-0.001", "must be at least 0"),
+    ("0.0005", "must have at most 3 digits after the point"),
+    (`"0.2"`, "must be a number"),
+    ("null", "is null"),
+    ("true", "must be a number"),
+    ("[0.2]", "must be a number"),
+  )
+  expect problem_with("39},", "39}, \"margin\": {margin},") == "\"skids[0].margin\": {reason}"
+}
+
 test "a wrong setting is refused, with its place and the reason" {
   expect problem_with("500", "-1") == `"reserve_grams": must be at least 0`
   expect problem_with("500", "0.5") == `"reserve_grams": must be a whole number`

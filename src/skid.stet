@@ -34,7 +34,7 @@ pub fn enrich(skid: Skid, batch: Batch) -> Outcome {
 
   // No propane is wasted, and each reason and figure that the log is given is true.
   claim match result {
-    :granted(grams, level) => is_fewest(skid.band, batch, grams)
+    :granted(grams, level) => (skid.margin > 0 or is_fewest(skid.band, batch, grams))
       and last Tank.gauge returned gauge
       and level == gauge.level - grams
     :unreachable(obstacle) => is_true_of(obstacle, skid.band, batch, skid.max_draw_grams)
@@ -44,11 +44,11 @@ pub fn enrich(skid: Skid, batch: Batch) -> Outcome {
       and spare == gauge.spare
   }
 
-  match dosing.dose(batch, skid.band, skid.max_draw_grams) {
+  match dosing.dose(batch, skid.band, skid.margin, skid.max_draw_grams) {
     :unreachable(obstacle) => :unreachable(obstacle)
-    :ask(grams) => match tank.request(grams, grams) {
-      :granted(given, level) => :granted(given, level)
-      :refused(spare) => :tank_too_low(grams, spare)
+    :ask(needed, wanted) => match tank.request(needed, wanted) {
+      :granted(grams, level) => :granted(grams, level)
+      :refused(spare) => :tank_too_low(needed, spare)
     }
   }
 }
