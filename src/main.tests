@@ -561,6 +561,24 @@ test "the log agrees with the model in any order of the skids' tasks" with scena
   }))
 }
 
+// Whichever skid asks last finds enough for its floor, but not for all that it wants.
+test "margins are cut short by a ceiling, a maximum or the reserve, in any order" with scenarios {
+  samples = with_nitrogen([(500, 96)])
+  north = ModelSkid { name: "north", floor: 37_500, ceiling: 39_000, max_draw: 900, samples }
+  skids = [
+    ModelSkid { ..north, margin: 200 },
+    ModelSkid { ..north, name: "south", margin: 200, ceiling: 37_650 },
+    ModelSkid { ..north, name: "east", margin: 200, max_draw: 390 },
+    ModelSkid { ..north, name: "west", margin: 100 },
+  ]
+
+  scenarios.run(main, autostart: false, () => simulate(only: [], () => {
+    log = run_audited(ModelPlant { level: 2080, reserve: 500, period: 60, skids })
+    expect log.count(entry => entry.contains(": granted")) == 4
+    expect log.last() == "end: 500 g in the tank"
+  }))
+}
+
 test "every kind of answer has the right figures, whatever the period" with scenarios {
   period = each(1, 7, 3600, 86_400)
   samples = with_nitrogen([(500, 96), (500, 99), (0, 96), (500, 100), (500, 93), (400, 95)])
@@ -596,7 +614,7 @@ type Total = Int where 99 <= it <= 101
 data DrawnSample { flow: SmallFlow, inert: [Trace; 3], total: Total }
 type DrawnSamples = List<DrawnSample> where it.size <= 5
 type DrawnLoads = List<(Trace, Rate)> where it.size <= 5
-data DrawnSkid { floor: Floor, width: Width, max_rate: Rate, samples: DrawnSamples }
+data DrawnSkid { floor: Floor, width: Width, margin: Width?, max_rate: Rate, samples: DrawnSamples }
 
 test "the log agrees with the model for any settings" (
   period: Period,
@@ -611,6 +629,7 @@ test "the log agrees with the model for any settings" (
     name: ["west", "north", "south"][i],
     floor: drawn[i].floor,
     ceiling: drawn[i].floor + drawn[i].width,
+    margin: drawn[i].margin,
     max_draw: drawn[i].max_rate * period,
     samples: drawn[i].samples.map(sample => Sample {
       flow: sample.flow,

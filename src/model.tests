@@ -6,8 +6,15 @@ pub const header = "flow,methane,carbon_dioxide,nitrogen,oxygen\n"
 // The flow is in m3/h, and the gases are in percent.
 pub data Sample { flow: Int, methane: Int, carbon_dioxide: Int = 0, nitrogen: Int, oxygen: Int = 0 }
 
-// The band is in kJ/m3.
-pub data ModelSkid { name: Text, floor: Int, ceiling: Int, max_draw: Int, samples: List<Sample> }
+// The band and the margin are in kJ/m3.
+pub data ModelSkid {
+  name: Text,
+  floor: Int,
+  ceiling: Int,
+  margin: Int? = none,
+  max_draw: Int,
+  samples: List<Sample>,
+}
 
 pub data ModelPlant {
   level: Int,
@@ -26,7 +33,8 @@ fn in_megajoules(kilojoules: Int) -> Text {
 pub fn settings_of(plant: ModelPlant) -> Text {
   skids = plant.skids.map(skid => {
     band = "\{\"floor\": {in_megajoules(skid.floor)}, \"ceiling\": {in_megajoules(skid.ceiling)}}"
-    "\{\"name\": \"{skid.name}\", \"band\": {band}, \"max_draw_grams\": {skid.max_draw}}"
+    margin = skid.margin.map(kilojoules => "\"margin\": {in_megajoules(kilojoules)}, ") else ""
+    "\{\"name\": \"{skid.name}\", \"band\": {band}, {margin}\"max_draw_grams\": {skid.max_draw}}"
   })
 
   "\{\"reserve_grams\": {plant.reserve}, \"period_seconds\": {plant.period}, "
@@ -82,6 +90,28 @@ fn fewest_grams(sample: Sample, period: Int, floor: Int) -> Int {
   enough
 }
 
+// Searches for where a skid that's in its band with `needed` grams would stop, if it added a gram
+// at a time while it was short of its margin, and that gram broke no rule.
+fn grams_with_margin(
+  plant: ModelPlant,
+  skid: ModelSkid,
+  sample: Sample,
+  level: Int,
+  needed: Int,
+) -> Int {
+  var allowed = needed, too_many = skid.max_draw + 1
+  while too_many - allowed > 1 {
+    grams = (allowed + too_many) / 2
+    is_allowed = heating_value(sample, plant.period, grams - 1).0
+        < skid.floor + (skid.margin else 0)
+      and heating_value(sample, plant.period, grams).1 <= skid.ceiling
+      and level - grams >= plant.reserve
+    if is_allowed { allowed = grams } else { too_many = grams }
+  }
+
+  allowed
+}
+
 // What the log should say of a reading, with no composition, and the grams that it should take.
 fn model_answer(plant: ModelPlant, skid: ModelSkid, sample: Sample, level: Int) -> (Text, Int) {
   (lean, rounded_up) = heating_value(sample, plant.period, 0)
@@ -96,8 +126,7 @@ fn model_answer(plant: ModelPlant, skid: ModelSkid, sample: Sample, level: Int) 
   if sample.flow == 0 { return ("refused: no gas is flowing", 0) }
 
   grams = fewest_grams(sample, plant.period, skid.floor)
-  (enriched, at_most) = heating_value(sample, plant.period, grams)
-  if at_most > skid.ceiling {
+  if heating_value(sample, plant.period, grams).1 > skid.ceiling {
     return ("refused: {grams - 1} g falls short of the band, and {grams} g overshoots it", 0)
   }
 
@@ -110,8 +139,10 @@ fn model_answer(plant: ModelPlant, skid: ModelSkid, sample: Sample, level: Int) 
     return ("refused: needs {grams} g, but the tank has {spare} g above its reserve", 0)
   }
 
+  granted = grams_with_margin(plant, skid, sample, level, grams)
+  enriched = heating_value(sample, plant.period, granted).0
   values = "{in_megajoules(lean)} to {in_megajoules(enriched)} MJ/m3"
-  ("granted {grams} g: {values} (), leaving {level - grams} g in the tank", grams)
+  ("granted {granted} g: {values} (), leaving {level - granted} g in the tank", granted)
 }
 
 // What the log should say of the next delivery, and the grams that it should add. `taken` has the

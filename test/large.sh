@@ -1,20 +1,24 @@
 #!/bin/sh
 # Runs 100 skids with 2,000 readings each until the tank is down to its reserve, and checks the
-# whole log against the readings. No two skids have the same band or maximum draw.
+# whole log against the readings. No two skids have the same band or maximum draw. Half of them
+# have a margin, and the widest of those pass their ceilings.
 set -eu
 
 settings='
 BEGIN { period = 45; reserve = 1000000; start = 20000000 }
 function floor_of(skid) { return 36.8 + skid * 0.004 }
 function ceiling_of(skid) { return 37.65 - skid * 0.002 }
+function margin_of(skid) { return skid % 2 * skid * 0.005 }
 function max_draw_of(skid) { return 500 + skid * 4 }
 '
 
 awk "$settings"'BEGIN {
   printf "{\"reserve_grams\": %d, \"period_seconds\": %d, \"skids\": [", reserve, period > "plant.json"
   for (skid = 0; skid < 100; skid++) {
-    printf "%s{\"name\": \"s%d\", \"band\": {\"floor\": %.3f, \"ceiling\": %.3f}, \"max_draw_grams\": %d}",
+    printf "%s{\"name\": \"s%d\", \"band\": {\"floor\": %.3f, \"ceiling\": %.3f}, \"max_draw_grams\": %d",
       (skid ? "," : ""), skid, floor_of(skid), ceiling_of(skid), max_draw_of(skid) > "plant.json"
+    if (margin_of(skid)) printf ", \"margin\": %.3f", margin_of(skid) > "plant.json"
+    printf "}" > "plant.json"
     feed = "s" skid ".csv"
     print "flow,methane,carbon_dioxide,nitrogen,oxygen" > feed
     for (i = 0; i < 2000; i++) {
@@ -43,6 +47,8 @@ function lands(grams) {
   return value(grams) >= floor_of(skid) - 1e-9 && value(grams) <= ceiling_of(skid) + 1e-9
 }
 function is_fewest(grams) { return lands(grams) && (grams == 0 || is_below(grams - 1)) }
+function aim() { return floor_of(skid) + margin_of(skid) }
+function is_wanted(grams) { return grams == 0 || is_below(0) && value(grams - 1) < aim() + 1e-9 }
 function check(kind, is_right) {
   if (!is_right) fail("wrongly " kind)
   if (!(kind in kinds)) kind_count++
@@ -69,7 +75,11 @@ $3 != "line" { next }
   own_value = 37.704 * cell[2] / (cell[2] + cell[3])
 }
 $5 == "granted" {
-  check("granted", is_fewest($6) && $6 <= max_draw_of(skid))
+  check("granted", lands($6) && is_wanted($6) && $6 <= max_draw_of(skid))
+  if ($6 > 0 && value($6) < aim() - 1e-9) {
+    if ($6 == max_draw_of(skid)) check("held to the maximum", 1)
+    else if ($6 != level - reserve) check("held under the ceiling", is_above($6 + 1))
+  }
   level -= $6
   grams[$2] += $6
   grants[$2]++
@@ -99,7 +109,7 @@ $5 == "granted" {
 END {
   if (failed) exit 1
   if (answers != 200000) fail("some readings have no answer")
-  if (kind_count != 6) fail("some kind of answer was never given")
+  if (kind_count != 8) fail("some kind of answer was never given")
   if ($2 != "end:" || $3 != level) fail("the wrong level")
   if (totals != 100 || granted != start - level) fail("the wrong totals")
   if (level > reserve + 10) fail("propane was left unused")
