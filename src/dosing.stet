@@ -41,6 +41,13 @@ pub fn dose(batch: Batch, band: Band, margin: Margin, max_draw: Grams) -> Dose {
   claim if result is :ask(needed, _) { is_fewest(band, batch, needed) }
   claim if result is :unreachable(obstacle) { is_true_of(obstacle, band, batch, max_draw) }
 
+  // A skid wants no more than its margin takes, and less only if it may have no more.
+  claim if result is :ask(needed, wanted) {
+    wastes_none(band, margin, batch, wanted)
+      and is_best_try(band, margin, batch, wanted, max_draw)
+      and (margin > 0 or wanted == needed)
+  }
+
   unblended = batch.blend(0)
   if unblended.is_above(band.ceiling) { return :unreachable(:too_rich) }
   if not unblended.is_below(band.floor) { return :ask(0, 0) }
@@ -60,16 +67,64 @@ pub fn dose(batch: Batch, band: Band, margin: Margin, max_draw: Grams) -> Dose {
 
   if batch.blend(grams).is_above(band.ceiling) { return :unreachable(:overshoots(grams)) }
   if grams > max_draw { return :unreachable(:over_maximum(grams)) }
-  :ask(grams, min(grams_for_margin(batch, band, margin), max_draw))
+
+  for_margin = grams_for_margin(batch, band, margin)
+  wanted = min(for_margin, max_draw)
+  prove grams <= for_margin by {
+    propane_only_raises(band.floor, batch, for_margin, grams - 1)
+    higher_is_harder(band.floor.units, band.floor.units + margin.units, batch, for_margin)
+  }
+
+  prove every other: Grams {
+    if grams <= other <= wanted { lands_in(band, batch, other) }
+  } by {
+    propane_only_raises(band.floor, batch, grams, other)
+    propane_only_raises(band.ceiling, batch, other, for_margin)
+  }
+
+  :ask(grams, wanted)
 }
 
 // The fewest grams that reach the floor plus the margin, or else the most that stay under the
 // ceiling.
 fn grams_for_margin(batch: Batch, band: Band, margin: Margin) -> Grams {
   require batch.reading.flow > 0, batch.blend(0).is_below(band.floor)
+  claim never panics
+  claim wastes_none(band, margin, batch, result)
+  claim excess_over(band.ceiling.units, batch, result) <= 0
+  claim reaches_aim(band, margin, batch, result) or every more: Grams {
+    if more > result { excess_over(band.ceiling.units, batch, more) > 0 }
+  }
 
   aim = if margin < band.ceiling - band.floor { band.floor + margin } else { band.ceiling }
+  proof higher_is_harder(band.floor.units, aim.units, batch, 0)
   grams = grams_to_reach(batch, aim)
+
+  // Fewer grams fall short of the aim, and so of the ceiling. More go past it.
+  prove wastes_none(band, margin, batch, grams) by {
+    prove every other: Grams {
+      if reaches_aim(band, margin, batch, other) { grams <= other }
+    } by {
+      higher_is_harder(aim.units, band.floor.units + margin.units, batch, other)
+      propane_only_raises(aim, batch, other, grams - 1)
+    }
+  }
+
+  proof higher_is_harder(aim.units, band.ceiling.units, batch, grams - 1)
+  prove every more: Grams {
+    if more > grams { excess_over(aim.units, batch, more) > 0 }
+  } by {
+    propane_only_raises(aim, batch, grams, more)
+  }
+
+  prove every more: Grams {
+    if more >= grams and excess_over(band.ceiling.units, batch, grams) > 0 {
+      excess_over(band.ceiling.units, batch, more) > 0
+    }
+  } by {
+    propane_only_raises(band.ceiling, batch, grams, more)
+  }
+
   if batch.blend(grams).is_above(band.ceiling) { grams - 1 } else { grams }
 }
 
@@ -107,6 +162,26 @@ pub spec fn is_fewest(band: Band, batch: Batch, grams: Int) -> Bool {
   }
 }
 
+// Whether `grams` take the batch to the floor plus the margin.
+spec fn reaches_aim(band: Band, margin: Margin, batch: Batch, grams: Int) -> Bool {
+  excess_over(band.floor.units + margin.units, batch, grams) >= 0
+}
+
+// Whether no fewer than `grams` reach the floor plus the margin.
+pub spec fn wastes_none(band: Band, margin: Margin, batch: Batch, grams: Int) -> Bool {
+  every other: Grams {
+    if reaches_aim(band, margin, batch, other) { grams <= other }
+  }
+}
+
+// Whether lean gas reaches the floor plus the margin with `grams`, or else no larger amount up to
+// `most` lands in the band.
+pub spec fn is_best_try(band: Band, margin: Margin, batch: Batch, grams: Int, most: Int) -> Bool {
+  lands_in(band, batch, 0) or reaches_aim(band, margin, batch, grams) or every more: Grams {
+    if grams < more <= most { not lands_in(band, batch, more) }
+  }
+}
+
 // Whether a refusal's reason and its figure are true.
 pub spec fn is_true_of(obstacle: Obstacle, band: Band, batch: Batch, max_draw: Int) -> Bool {
   match obstacle {
@@ -141,6 +216,7 @@ proof fn propane_only_raises(limit: Limit, batch: Batch, less: Grams, more: Gram
   spec after = excess_over(limit.units, batch, more)
   claim if less <= more and before >= 0 { after >= 0 }
   claim if less <= more and before > 0 { after > 0 }
+  claim if less < more and before >= 0 { after > 0 }
 
   spec per_gram = 3_600_000 * batch.reading.total() * (93_936 - limit.units)
   if less == 0 and more > 0 {
@@ -148,4 +224,14 @@ proof fn propane_only_raises(limit: Limit, batch: Batch, less: Grams, more: Gram
   } else if 0 < less < more {
     prove after == before + (more - less) * per_gram
   }
+}
+
+// A blend is no further above a higher limit than above a lower one.
+proof fn higher_is_harder(lower: Int, higher: Int, batch: Batch, grams: Grams) {
+  require lower <= higher
+  claim excess_over(higher, batch, grams) <= excess_over(lower, batch, grams)
+
+  spec volume = if grams == 0 { 1 } else { batch.volume() + grams * 3_600_000 }
+  prove excess_over(lower, batch, grams) - excess_over(higher, batch, grams)
+    == (higher - lower) * batch.reading.total() * volume
 }

@@ -1,6 +1,6 @@
 // What a skid does with each batch of its gas.
 import ./composition { Composition }
-import ./dosing { Obstacle, is_fewest, is_true_of, lands_in }
+import ./dosing { Obstacle, is_best_try, is_fewest, is_true_of, lands_in, wastes_none }
 import ./gas { Batch, Grams }
 import ./plant { Skid }
 import ./tank { Tank }
@@ -32,9 +32,21 @@ pub fn enrich(skid: Skid, batch: Batch) -> Outcome {
     }
   }
 
+  // A grant keeps to the maximum, and gas that's in band gets none, whatever the margin.
+  claim if result is :granted(grams, _) {
+    grams <= skid.max_draw_grams and (grams == 0 or not lands_in(skid.band, batch, 0))
+  }
+
+  // A grant falls short of the margin only if no larger one could be made.
+  claim if result is :granted(grams, _) {
+    last Tank.gauge returned gauge
+      and is_best_try(skid.band, skid.margin, batch, grams, min(skid.max_draw_grams, gauge.spare))
+  }
+
   // No propane is wasted, and each reason and figure that the log is given is true.
   claim match result {
-    :granted(grams, level) => (skid.margin > 0 or is_fewest(skid.band, batch, grams))
+    :granted(grams, level) => wastes_none(skid.band, skid.margin, batch, grams)
+      and (skid.margin > 0 or is_fewest(skid.band, batch, grams))
       and last Tank.gauge returned gauge
       and level == gauge.level - grams
     :unreachable(obstacle) => is_true_of(obstacle, skid.band, batch, skid.max_draw_grams)
