@@ -30,7 +30,8 @@
 - A skid with lean gas aims for its floor plus its margin, with the fewest whole grams that get there.
   If its ceiling, its maximum draw or the reserve allows fewer, it gets the most that they allow, so
   long as that reaches its floor.
-- A margin is zero or more, with up to 3 decimal places, and may be wider than its band.
+- A margin may be wider than its band, up to the 9.2e15 that its type holds. One in quotes, or null, isn't
+  a number. One that isn't JSON at all, such as `.2`, is reported by its place in the file, not by name.
 - A reading is never refused for its margin. A refusal's grams are those that reach the floor.
 - Heating values are gross, in MJ/m3 of ideal gas at 15 °C and 101.325 kPa, and flows are at the same
   conditions.

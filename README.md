@@ -28,7 +28,8 @@ It prints this, with the time in UTC before each line, though the two skids may 
 - **The plant** is a JSON file such as [example/plant.json](example/plant.json). It has the tank's
   reserve, the seconds of gas that each reading stands for, and each skid's band in MJ/m3 and maximum
   draw for one reading. It may also have the tank's `capacity_grams`, and `low_grams`. A start at or
-  below that, or a grant that takes the tank down to it, is followed by a warning in the log.
+  below that, or a grant that takes the tank down to it, is followed by a warning in the log. Each skid
+  may have a [`margin`](#aiming-above-the-floor).
 - **A feed** for each skid is called NAME.csv, like [example/north.csv](example/north.csv). It has
   that header, and then a reading on each line: the flow in m3/h, and the gas in percent by volume.
   The last line needs its newline too, or it's refused as possibly cut short.
@@ -45,11 +46,32 @@ the log couldn't be written, as when its disk is full or its reader has gone. At
 stops, logs its totals and ends by that signal, within 10 s even if nobody is reading the log.
 [NOTES.md](NOTES.md) has the units, the limits and the open questions.
 
+## Aiming above the floor
+A grant takes lean gas only just to its floor, so a small error in a meter can leave it under. To allow
+for that, give the skid a `margin` in MJ/m3, and leave its floor as the contract has it:
+
+    {"name": "north", "band": {"floor": 37.5, "ceiling": 39}, "margin": 0.2, "max_draw_grams": 900}
+
+When this skid blends in propane, it aims for 37.7, with the fewest whole grams that get there. A minute
+of 96% methane at 600 m3/h then gets 499 g and lands at 37.700, where it got 431 g and 37.500. A margin
+is a number, zero or more, with up to 3 decimal places and no quotes. Leaving it out means zero.
+
+- Gas that's already in its band gets no propane, even if it's short of the margin.
+- If the ceiling, the maximum draw or the tank's reserve is in the way, the skid gets the most that they
+  allow, so long as that reaches its floor. The entry is an ordinary grant, and shows where it landed.
+- A margin as wide as the band takes the blend right up to its ceiling, where a meter's error can put it
+  over. So keep it well inside the band.
+- A reading is refused only if it can't reach its band, and the grams that the entry says it needs are
+  those for the floor.
+
 ## How sure it is
 **Proved of each request,** in exact arithmetic, for every valid reading and setting:
 - A skid that gets a grant lands inside its band, as computed from the granted amount.
-- A skid asks for the fewest whole grams that land, never for more than its maximum, and for zero if
-  its gas already meets its band.
+- A skid never asks for more than its maximum, and asks for zero if its gas already meets its band.
+- No grant is larger than the fewest whole grams that reach the floor plus the margin. With no margin,
+  it's exactly the fewest that land in the band.
+- A grant for lean gas reaches the floor plus the margin, unless every larger amount would pass the
+  ceiling, the maximum or what the tank can spare.
 - A grant takes exactly its amount from the tank, once, and a refusal takes nothing.
 - A valid reading is refused only if no amount within the maximum lands in the band, or the tank
   can't spare that amount.
@@ -66,9 +88,9 @@ stops, logs its totals and ends by that signal, within 10 s even if nobody is re
 **Proved of the whole program,** from the settings, readings and deliveries as they were parsed:
 - The tank starts with the operator's level, reserve and capacity. Propane leaves it only by a skid's
   request, and comes in only by a delivery's line.
-- A skid reads the feed that has its name. Each reading is dosed with that skid's band and maximum, and
-  the plant's period. That every skid runs, and answers each of its lines just once, is only
-  tested.
+- A skid reads the feed that has its name. Each reading is dosed with that skid's band, margin and
+  maximum, and the plant's period. That every skid runs, and answers each of its lines just once, is
+  only tested.
 - A request or a delivery and the write of its entry are made in one turn at a lock, and the entry
   describes its outcome. That the lock admits one task at a time, which keeps the log in order and stops
   grants and deliveries while its reader is stalled, is only tested.

@@ -72,7 +72,6 @@ pub fn dose(batch: Batch, band: Band, margin: Margin, max_draw: Grams) -> Dose {
   wanted = min(for_margin, max_draw)
   prove grams <= for_margin by {
     propane_only_raises(band.floor, batch, for_margin, grams - 1)
-    higher_is_harder(band.floor.units, band.floor.units + margin.units, batch, for_margin)
   }
 
   prove every other: Grams {
@@ -97,26 +96,19 @@ fn grams_for_margin(batch: Batch, band: Band, margin: Margin) -> Grams {
   }
 
   aim = if margin < band.ceiling - band.floor { band.floor + margin } else { band.ceiling }
-  proof higher_is_harder(band.floor.units, aim.units, batch, 0)
   grams = grams_to_reach(batch, aim)
 
-  // Fewer grams fall short of the aim, and so of the ceiling. More go past it.
-  prove wastes_none(band, margin, batch, grams) by {
-    prove every other: Grams {
-      if reaches_aim(band, margin, batch, other) { grams <= other }
-    } by {
-      higher_is_harder(aim.units, band.floor.units + margin.units, batch, other)
-      propane_only_raises(aim, batch, other, grams - 1)
-    }
-  }
-
+  // Fewer grams fall short of the aim, and so of the ceiling.
   proof higher_is_harder(aim.units, band.ceiling.units, batch, grams - 1)
-  prove every more: Grams {
-    if more > grams { excess_over(aim.units, batch, more) > 0 }
+  prove every other: Grams {
+    if reaches_aim(band, margin, batch, other) { grams <= other }
   } by {
-    propane_only_raises(aim, batch, grams, more)
+    // Whatever reaches the whole margin also reaches an aim that the ceiling has lowered.
+    higher_is_harder(aim.units, band.floor.units + margin.units, batch, other)
+    propane_only_raises(aim, batch, other, grams - 1)
   }
 
+  // Once the blend is at the ceiling or over it, any more propane leaves it over.
   prove every more: Grams {
     if more >= grams and excess_over(band.ceiling.units, batch, grams) > 0 {
       excess_over(band.ceiling.units, batch, more) > 0
@@ -230,8 +222,4 @@ proof fn propane_only_raises(limit: Limit, batch: Batch, less: Grams, more: Gram
 proof fn higher_is_harder(lower: Int, higher: Int, batch: Batch, grams: Grams) {
   require lower <= higher
   claim excess_over(higher, batch, grams) <= excess_over(lower, batch, grams)
-
-  spec volume = if grams == 0 { 1 } else { batch.volume() + grams * 3_600_000 }
-  prove excess_over(lower, batch, grams) - excess_over(higher, batch, grams)
-    == (higher - lower) * batch.reading.total() * volume
 }
