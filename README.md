@@ -65,46 +65,47 @@ is a number, zero or more, with up to 3 decimal places and no quotes. Leaving it
   those for the floor.
 
 ## How sure it is
+The proofs start from the settings, readings and deliveries as they were parsed, and end at the figures
+that are handed to the log. Reading the input, numbering its lines and wording the log are only tested.
+
 **Proved of each request,** in exact arithmetic, for every valid reading and setting:
 - A skid that gets a grant lands inside its band, as computed from the granted amount.
 - A skid never asks for more than its maximum, and asks for zero if its gas already meets its band.
 - No grant is larger than the fewest whole grams that reach the floor plus the margin. With no margin,
   it's exactly the fewest that land in the band.
-- A grant for lean gas reaches the floor plus the margin, unless every larger amount would pass the
+- A grant for lean gas reaches the floor plus the margin, unless any more propane would pass the
   ceiling, the maximum or what the tank can spare.
 - A grant takes exactly its amount from the tank, once, and a refusal takes nothing.
-- A valid reading is refused only if no amount within the maximum lands in the band, or the tank
-  can't spare that amount.
-- The reason for that refusal is true, and so are the grams that it needs, the grams that the tank can
-  spare and the level that a grant leaves. Putting them into words is only tested.
+- A reading is refused only if no amount within the maximum lands in the band, or the tank can't spare
+  any that does.
+- A refusal's reason and grams are true, and so is the level that a grant is said to leave.
 
-**Proved of the tank,** after any series of deliveries and grants:
+**Proved of the tank,** after any series of deliveries and grants in one run:
 - Its level is exactly the start, plus what was delivered, less what was granted. It's never above the
-  capacity, and once any propane has been granted, it's never below the reserve.
-- A delivery goes in whole, or changes nothing. It's refused only if its docket was accepted or there's
-  no room, and the line or the room that the refusal gives is true.
-- No docket is accepted twice, in any mix of upper and lower case.
+  capacity.
+- A delivery goes in whole, or changes nothing. It's refused only if its docket was already accepted or
+  there's no room, and the room that the refusal gives is true.
+- No docket is accepted twice, in any mix of upper and lower case. A new run remembers none.
 
-**Proved of the whole program,** from the settings, readings and deliveries as they were parsed:
+**Proved of the whole program:**
 - The tank starts with the operator's level, reserve and capacity. Propane leaves it only by a skid's
-  request, and comes in only by a delivery's line.
+  request, and comes in only by a delivery.
 - A skid reads the feed that has its name. Each reading is dosed with that skid's band, margin and
   maximum, and the plant's period. That every skid runs, and answers each of its lines just once, is
   only tested.
-- A request or a delivery and the write of its entry are made in one turn at a lock, and the entry
-  describes its outcome. That the lock admits one task at a time, which keeps the log in order and stops
-  grants and deliveries while its reader is stalled, is only tested.
-- A grant has a warning after it, in the same turn, just when it takes the level from above the low mark
-  to at or below it. The warning at the start is only tested.
-- A line that a skid answers is counted once in that skid's total, as a grant of its grams or as a
-  refusal. Printing the totals is only tested.
-- A failed write marks the log as lost for good, and each turn that makes a request, a delivery or a
-  write first finds that it isn't marked.
-- A line that's marked as unfinished or too long is never taken as a reading or a delivery, and no more
-  than 4,096 bytes of either are asked for at once. Finding where lines end is only tested.
+- Each request or delivery is made and logged in one turn at the log. That only one task has a turn at a
+  time is only tested. It's what keeps the log in order, and holds everything up while its reader is
+  stalled.
+- A grant is followed by a warning just when it takes the level from above the low mark to at or below
+  it. That the mark used is the plant's `low_grams` is only tested, and so is the warning at the start.
+- Each line that a skid answers is counted once in that skid's total, as a grant of its grams or as a
+  refusal.
+- Once a write to the log has failed, no later turn grants, delivers or logs anything.
+- A line that's found to be unfinished or too long is never taken as a reading or a delivery. The program
+  asks for at most 4,096 bytes of either at a time. Finding where lines end is only tested.
 
-**Checked on every withdrawal:** that the tank can spare it, so no grant takes it below its reserve.
-A skid looks at the tank and withdraws in one atomic step, so that this check never stops the program.
+**Checked on every grant:** that the tank can spare it, so no grant takes the tank below its reserve.
+A skid looks at the tank and draws from it in one step, so that this check never stops the program.
 
 **Only tested:**
 - Requests and deliveries that race are answered as if made one at a time, and skids with a backlog take
