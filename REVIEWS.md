@@ -65,3 +65,75 @@ These are as NOTES.md or README.md describes, but each was tried and could hurt.
   core: every delivery was answered. After 40 signals at random moments, the totals agreed with the log.
 - Deliveries by a link, standard input, a terminal, a skid's own pipe and the program's own log. A feed
   cut short or renamed over while in use, and a full disk.
+
+## 2027-01-07, at 6d25dfb
+A second look at the same code, where the review above didn't go. Its two bugs are still open. There are
+two more, and both depend on the machine's timing. Neither breaks the reserve, a band or the totals.
+
+### Bug 3: on a busy machine, deliveries that were sent before the last feed ended are dropped without a word
+With the plant.json above, on Linux:
+
+    mkfifo north.csv dockets
+    taskset -c 0 timeout 100 sh -c 'while :; do :; done' & load=$!
+    for _ in $(seq 20); do
+      taskset -c 0 nice -n 19 tmp/main plant.json north.csv --tank 400 --deliveries dockets > log & run=$!
+      exec 3> north.csv; echo flow,methane,carbon_dioxide,nitrogen,oxygen >&3
+      seq -f %g,10 15000 > dockets; exec 3>&-
+      wait $run; echo "exit $?, accepted $(grep -c accepted log)"
+    done; kill $load
+
+**Right:** 15,000 accepted every time. All were written whole before the feed ended, and NOTES.md says that
+"deliveries that are still in the pipe when the last feed ends are answered before the totals". Its 0.1 s
+and its 32,768 lines are given as enough to find them, so that only later ones go unanswered.
+
+**Seen:** in about one run in ten, thousands had no answer, as in `exit 0, accepted 6060`. The sender
+succeeded, and the log has no warning. That run's books are 89,400 g short of what was delivered. It took a
+burst of 8,000 or more, and the lowest priority on a busy core. None was lost at normal priority, even with
+16 busy processes on the core.
+
+### Bug 4: skids with a backlog don't take turns if a feed has to be read from the disk
+Give that plant a second skid, `south`, with the same settings. `dd` drops a file from the system's cache, as
+a restart of the machine would, so the folder has to be on a real disk.
+
+    { echo flow,methane,carbon_dioxide,nitrogen,oxygen; yes 600,96,2,1.5,0.5 | head -n 20; } > north.csv
+    cp north.csv south.csv; sync north.csv; dd if=north.csv iflag=nocache count=0
+    tmp/main plant.json north.csv south.csv --tank 9120 --no-times | grep total
+
+**Right:** about 10 grants each, as the tank can spare 20. Both files are complete before the run, and NOTES.md
+and README.md say that skids with a backlog take turns. Without the `dd`, 100 runs of 100 gave 10 each.
+
+**Seen:** `total north: 0 g, grants 0, refusals 20` and `total south: 8620 g, grants 20, refusals 0`, in 96
+runs of 100, with exit 0. With neither file cached, one skid or the other got everything in 45 of 100. This
+is the lesser bug: SPEC.md allows any order, and it matters only when the tank runs short. If "whoever asks
+first" is meant to cover a slow disk, then it's the promise of turns that's wrong.
+
+### Two more ways to meet bugs 1 and 2
+- **A feed's pipe that's replaced before its first writer comes** leaves its skid waiting, with nothing in
+  the log, until a signal. The new file's readings are never answered.
+- **A plain file of deliveries that's overwritten during a run** is spliced as a feed is. With
+  `seq -f A-%05g,1000 3000` overwritten by `seq -f B-%05g,2500 3000` behind a slow log, it logged
+  `accepted A-01576: 2500 g`, which neither file has.
+
+### For the owner to decide
+Each was tried and could hurt, but no document rules it out.
+- **A second run on the same pipes takes the first one's input.** It took 5 of 10 deliveries and 1 of 10
+  readings. The first run's log shows no gap, and it exits 0.
+- **A `low_grams` below the reserve can't warn of a grant.** With 400 and a reserve of 500, the tank runs
+  down until skids are refused, with no warning. A reserve above the capacity is accepted too.
+- **A repeated option silently takes its last value.** `--deliveries a --deliveries b` never reads `a`.
+- **A reading can overtake an earlier delivery.** Just after a writer that sent nothing (`: > dockets`), a
+  reading was refused for want of a delivery that had been sent 20 ms before it, in 30 runs of 30.
+- **Ctrl-C loses the totals of `tmp/main … | tee log`,** since it ends `tee` too.
+- **A log that's appended to can hide a new run's start.** If the last run's entry was cut short, `start:`
+  joins it on one line, which then begins as a grant and ends in a newline, like a whole entry.
+
+### What else was tried, with nothing wrong
+- Ten minutes of silent pipes, and of a stalled log. 60,000 separate writers to the deliveries pipe: all
+  were answered, with no growth in memory or open files. 400 writers that left in the middle of a line.
+- The log on a Unix socket, a TCP socket, a terminal and a non-blocking pipe: read to the end, closed, and
+  stalled at a signal. With standard error stalled too, or after Ctrl-S, it still ended in 8.3 s.
+- A second Ctrl-C, a suspended run, ignored signals as under `nohup`, and a closed standard output.
+- 15,000 skids, also with a signal, and more feeds than may be open at once, which stops the extra skids
+  and says why. No skids at all, and skids named `total`, `end` or `warning`.
+- Feeds with only CRs or a repeated header, paths that aren't UTF-8 or have a newline, a plant from a pipe,
+  a file of deliveries cut short in use, and about 60 more odd numbers, dockets and options.
