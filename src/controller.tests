@@ -122,3 +122,83 @@ test "skids with a backlog take turns, even if the log never makes them wait" {
   expect turns.join(" ")
     == "deliveries ".repeat(4) + "north south west north south west north south west"
 }
+
+type Change = overwrite | append | rename
+
+// A reader of the log that changes a file just as it takes one of the entries.
+type Meddler { write: Int, change: Change, path: Path, contents: Text }
+
+fn Meddler.meddle(self) {
+  match @change {
+    :overwrite => {
+      file = io.open_to_write(@path)
+      file.resize(0)
+      file.add(@contents)
+    }
+    :append => io.open_to_write(@path).add(@contents)
+    :rename => io.save(@path, @contents)
+  }
+}
+
+Meddler is Stdout {
+  forward write, flush
+
+  fn write_unbuffered(self, data: [u8], _more_ms: Int) -> Stdout.write_unbuffered {
+    if Received.begin_write() == @write {
+      @meddle() catch e { panic("the test's change failed: {e}") }
+    }
+
+    Received.add(model.entries_in(data.utf8_lossy()))
+    :done
+  }
+}
+
+// The settings of like skids, each of which needs 431 g for `old_reading` and 358 g for the new.
+fn like_skids(names: [Str]) -> Plant {
+  skids = names.map(name => ModelSkid {
+    name,
+    floor: 37_500,
+    ceiling: 39_000,
+    max_draw: 900,
+    samples: [],
+  })
+
+  plant.parse(model.settings_of(ModelPlant {
+    level: 0,
+    reserve: 500,
+    period: 60,
+    capacity: 100_000_000,
+    skids,
+  }))
+}
+
+const old_reading = "600,96,2,1.5,0.5\n"
+const new_reading = "700,97,1,1.5,0.5\n"
+
+// Runs one skid while its feed or its deliveries are changed, and returns whether both were sound.
+fn run_meddled(readings: Str, dockets: Str, meddler: Meddler) -> Bool {
+  io.save("north.csv", model.header + readings)
+  io.save("dockets.txt", dockets)
+  with Stdout = meddler {
+    run(like_skids(["north"]), 9_000_000, ["north.csv"], intake.open("dockets.txt"), true)
+  }
+}
+
+test "a feed that's overwritten gets no grant for a reading that nobody wrote" {
+  contents = model.header + new_reading.repeat(2000)
+  meddler = Meddler { write: 600, change: :overwrite, path: "north.csv", contents }
+  _ = run_meddled(old_reading.repeat(2000), "", meddler)
+  for entry in Received.all().filter(entry => entry.starts_with("north line")) {
+    expect entry.contains(": granted 431 g") or entry.contains(": granted 358 g")
+  }
+}
+
+test "deliveries that are overwritten don't give one's docket another's grams" {
+  numbers = List.filled_by(3000, i => (i + 1).zero_pad(5))
+  contents = numbers.map(number => "B-{number},2500\n").join("")
+  meddler = Meddler { write: 1000, change: :overwrite, path: "dockets.txt", contents }
+  _ = run_meddled("", numbers.map(number => "A-{number},1000\n").join(""), meddler)
+  for entry in Received.all().filter(entry => entry.starts_with("deliveries line")) {
+    expect entry.contains(if entry.contains("accepted A-") { ": 1000 g" } else { ": 2500 g" })
+  }
+}
