@@ -202,3 +202,50 @@ test "deliveries that are overwritten don't give one's docket another's grams" {
     expect entry.contains(if entry.contains("accepted A-") { ": 1000 g" } else { ": 2500 g" })
   }
 }
+
+// Lines are padded between their cells, so that a few of them make a file of 60 to 200 KB.
+type Padding = Int where 2000 <= it <= 4000
+type LineCount = Int where 30 <= it <= 50
+type EarlyLine = Int where 0 <= it <= 20
+data DrawnFile { padding: Padding, count: LineCount }
+
+fn DrawnFile.readings(self, reading: Str) -> Text {
+  reading.replace("00,", "00,{" ".repeat(@padding)}").repeat(@count)
+}
+
+fn DrawnFile.dockets(self, letter: Str, grams: Int) -> Text {
+  List.filled_by(@count, i => "{letter}-{i},{" ".repeat(@padding)}{grams}\n").join("")
+}
+
+test "however a file changes, it's answered as it was, or the log says that it stopped" (
+  before: DrawnFile,
+  after: DrawnFile,
+  lines_first: EarlyLine,
+) {
+  (name, change) = (each("north", "deliveries"), each(Change.all))
+
+  // The deliveries are opened before the log's first entry, and a feed after it.
+  (is_sound, answers) = if name == "north" {
+    contents = model.header + after.readings(new_reading)
+    meddler = Meddler { write: 1 + lines_first, change, path: "north.csv", contents }
+    (
+      run_meddled(before.readings(old_reading), "", meddler),
+      List.filled_by(before.count, i => "north line {i + 2}: granted 431 g"),
+    )
+  } else {
+    contents = after.dockets("B", 2500)
+    meddler = Meddler { write: lines_first, change, path: "dockets.txt", contents }
+    (
+      run_meddled("", before.dockets("A", 1000), meddler),
+      List.filled_by(before.count, i => "deliveries line {i + 1}: accepted A-{i}: 1000 g"),
+    )
+  }
+
+  entries = Received.all().filter(entry => entry.starts_with("{name} line"))
+  expect entries.size <= answers.size
+  for i, entry in entries { expect entry.starts_with(answers[i]) }
+
+  has_stopped = Received.all().any(entry => entry.starts_with("{name}: stopped: \""))
+  expect is_sound == not has_stopped
+  expect if has_stopped { change == :overwrite } else { entries.size == answers.size }
+}
