@@ -23,6 +23,7 @@
 11. No grant is larger than the fewest whole grams that reach the skid's floor plus its margin.
 12. A plant with no margins, or with margins of zero, gets just the fewest whole grams that reach each
     floor, and the same answers as before there were margins.
+13. Every line that's answered from a plain file is one that the file really had.
 
 ## Other rules
 - Each reading stands for one period. A grant is the propane for that period's gas, and a skid's
@@ -56,7 +57,8 @@
 - If a writer leaves the deliveries pipe in the middle of a line, that line is refused as unfinished, and
   the next writer starts a new one. But if another has the pipe open already, or opens it before the
   program looks, the two lines join: `D-` and then `D-7,5000` is accepted as `D-D-7`.
-- A plain file is read only as far as it went at the start. Live lines need a named pipe.
+- A plain file is read only as far as it went when it was opened. Live lines need a named pipe. The
+  deliveries are opened before the log starts, and a feed when its skid does.
 - Readings are answered as they arrive, with no wait between periods. Skids with a backlog take turns.
 - Every skid has exactly one feed, and a name made of lower-case letters, digits, - and _.
 - Every setting but `capacity_grams`, `low_grams` and `margin` is required, and an unknown one is an

@@ -40,6 +40,16 @@ It prints this, with the time in UTC before each line, though the two skids may 
   if there's room and its docket hasn't been accepted in this run. A plain file is answered before any
   skid starts. A named pipe is answered as lines arrive, so `echo D-7,5000 > PATH` works at any time.
 
+A plain file is answered as it was when it was opened. Adding to its end, or renaming another over it,
+changes nothing. If a part that's still to be read is overwritten or cut off, the log says `stopped:` and
+why, for that skid or the deliveries. That's found by comparing a 64-bit checksum of each 64 KB with one
+taken at the start, which has these limits:
+- An overwrite of what has already been read, which may be up to 64 KB ahead of the log, isn't reported.
+  The old lines are answered, and the new ones aren't.
+- If a file is half overwritten when it's opened, and its writer stays paused, it's taken as it stands,
+  even if a line is part old and part new. To be safe, write a new file and rename it.
+- A change that's made on purpose to keep the checksum is missed.
+
 It ends when every feed has. It exits with 0 even if requests or deliveries were refused, with 1 if a
 feed, a reading or a delivery was unusable, with 2 if a setting was wrong and nothing ran, and with 3 if
 the log couldn't be written, as when its disk is full or its reader has gone. At Ctrl-C or SIGTERM it
@@ -102,7 +112,8 @@ that are handed to the log. Reading the input, numbering its lines and wording t
   refusal.
 - Once a write to the log has failed, no later turn grants, delivers or logs anything.
 - A line that's found to be unfinished or too long is never taken as a reading or a delivery. The program
-  asks for at most 4,096 bytes of either at a time. Finding where lines end is only tested.
+  waits for at most 4,096 bytes of a line, and reads at most 64 KB of a plain file at a time. Finding where
+  lines end is only tested.
 
 **Checked on every grant:** that the tank can spare it, so no grant takes the tank below its reserve.
 A skid looks at the tank and draws from it in one step, so that this check never stops the program.
@@ -112,6 +123,7 @@ A skid looks at the tank and draws from it in one step, so that this check never
   turns.
 - Parsing the command line, the plant, the feeds and the deliveries, and the exit codes. A feed that's cut
   at any byte gets only the grants of its whole lines.
+- A plain file that's overwritten, added to or replaced during a run is answered as it was, or stops.
 - Each line of the deliveries is answered once, also from a real pipe whose writers race, leave in the
   middle of a line or never pause.
 - The log's wording, heating values and compositions. Whole logs are compared with a separate model,

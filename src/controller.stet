@@ -9,6 +9,7 @@ import ./lines { Line }
 import ./logbook { Condition, Entry, LogLost, Logbook, Turn, log }
 import ./plant { Plant, Skid }
 import ./skid as skids { Outcome }
+import ./source { Source }
 import ./tank { Contents, Tank }
 import ./totals { Tallies, Totals }
 
@@ -100,7 +101,7 @@ fn log_totals(skids: [Skid]) {
 // Returns whether the feed was sound. One that breaks stops only its own skid.
 fn run_skid(skid: Skid, seconds: Seconds, low: Grams?, feed_path: Path) -> Bool {
   // Each batch is the reading just taken from this feed, and is dosed with this skid's settings.
-  claim before io.reader(path) { path == feed_path }
+  claim before io.open(path) { path == feed_path }
   claim before skids.enrich(dosed, batch) {
     dosed == skid
       and batch.seconds == seconds
@@ -109,7 +110,7 @@ fn run_skid(skid: Skid, seconds: Seconds, low: Grams?, feed_path: Path) -> Bool 
   }
 
   var line_number = 0, is_sound = true
-  lines.for_each(io.reader(feed_path), line => {
+  lines.for_each(Source.open(feed_path), line => {
     line_number += 1
     if line_number == 1 {
       feed.check_header(line)

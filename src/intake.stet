@@ -5,6 +5,7 @@ import tasks
 import ./delivery { Delivery }
 import ./lines { Line, Lines }
 import ./logbook { Entry, LogLost, log }
+import ./source { Source }
 import ./tank { Receipt, Tank }
 
 // Its entries begin with this, as a skid's do with its name.
@@ -21,7 +22,6 @@ const idle_pause = 50ms
 
 pub unique type Intake {
   path: Path,
-  is_pipe: Bool,
   input: Lines,
   lines_read: Int = 0,
   has_bad_line: Bool = false,
@@ -46,8 +46,7 @@ shared port Skids = Progress { have_ended, mark_ended }
 pub fn open(path: Path) -> Intake {
   // A folder would open, and fail only once the run had begun.
   if io.stat(path)?.kind == :folder { fail io.error(path, :is_folder) }
-  reader = io.reader(path)
-  Intake { path, is_pipe: reader.size() is none, input: Lines(reader) }
+  Intake { path, input: Lines(Source.open(path)) }
 }
 
 // Answers a plain file before the skids run, or a pipe while they do. Returns whether both the
@@ -56,7 +55,7 @@ pub fn Intake.run_with<E>(
   take self,
   run_skids: concurrent fn() -> Bool fails E | LogLost | tasks.CancelReason,
 ) -> Bool {
-  are_skids_sound = if @is_pipe {
+  are_skids_sound = if @input.source.is_pipe() {
     with Skids = Progress {} {
       tasks.all(
         () => @answer_pipe(),
@@ -108,7 +107,7 @@ fn Intake.next(edit self) -> NumberedLine? {
       if @input.next() is some(line) {
         @lines_read += 1
         if not line.is_blank() { return NumberedLine { number: @lines_read, line } }
-      } else if @is_pipe {
+      } else if @input.source.is_pipe() {
         @reopen()
       } else {
         return none
@@ -124,10 +123,10 @@ fn Intake.next(edit self) -> NumberedLine? {
 // Once its writers have gone, only a new reader waits for the next. The old one is closed after
 // that has opened, since a pipe with no reader would drop what a quick writer had sent meanwhile.
 fn Intake.reopen(edit self) {
-  if @input.position() == 0 { _ = tasks.sleep(idle_pause) }
-  reader = io.reader(@path)
-  if reader.size() is not none { fail io.error(@path, :changed) }
-  @input = Lines(reader)
+  if @input.source.position == 0 { _ = tasks.sleep(idle_pause) }
+  next = Source.open(@path)
+  if not next.is_pipe() { fail io.error(@path, :changed) }
+  @input = Lines(next)
 }
 
 fn Intake.answer(edit self, next: NumberedLine) {

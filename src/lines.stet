@@ -1,6 +1,8 @@
 // Splits a feed into lines as it arrives. Unlike io's `each_line`, this says whether a line ended,
 // and goes on after one that's too long.
 import io
+import streams
+import ./source { Source }
 
 // This counts the line's ending. A reading needs only about 50 bytes.
 pub const max_bytes = 4096
@@ -29,52 +31,56 @@ pub fn Line.whole_text(self) -> Str {
   }
 }
 
-pub unique type Lines { reader: io.Reader, is_in_long_line: Bool = false }
+pub unique type Lines {
+  pub readonly source: Source,
+  input: streams.Buffer = streams.Buffer.new(),
+  is_in_long_line: Bool = false,
+}
 
-pub fn Lines.new(take reader: io.Reader) -> Lines { Lines { reader } }
-
-pub fn Lines.position(self) -> Int { @reader.position() }
+pub fn Lines.new(take source: Source) -> Lines { Lines { source } }
 
 // A line that's too long is returned at once, since it may never end. If this is canceled, nothing
 // is lost, and it can be called again.
 pub fn Lines.next(edit self) -> Line? {
-  if @is_in_long_line { skip_line(edit @reader) }
+  if @is_in_long_line { @skip_line() }
   @is_in_long_line = false
-  if @reader.fill(1) == 0 { return none }
+  if @fill(1) == 0 { return none }
 
-  line = read(edit @reader)
+  line = @read()
   @is_in_long_line = line is :too_long
   line
 }
 
-pub fn for_each<E>(take reader: io.Reader, handle: fn(Line) fails E | io.Error) {
-  var input = Lines(reader)
+pub fn for_each<E>(take source: Source, handle: fn(Line) fails E | io.Error) {
+  var input = Lines(source)
   while input.next() is some(line) { handle(line) }
 }
 
 // A line that's too long is left unread.
-fn read(edit reader: io.Reader) -> Line {
+fn Lines.read(edit self) -> Line {
   loop {
-    arrived = reader.buffered().first_items(max_bytes)
+    arrived = @input.buffered().first_items(max_bytes)
     if arrived.find('\n') is some(end) {
       line = Line.whole(arrived[..end].strip_suffix("\r") else arrived[..end])
-      reader.skip(end + 1)
+      @input.skip(end + 1)
       return line
     }
 
     size = arrived.size
     if size == max_bytes { return :too_long }
-    if reader.fill(size + 1) == size {
-      line = Line.unfinished(reader.buffered())
-      reader.skip(size)
+    if @fill(size + 1) == size {
+      line = Line.unfinished(@input.buffered())
+      @input.skip(size)
       return line
     }
   }
 }
 
-fn skip_line(edit reader: io.Reader) {
-  while reader.fill(1) > 0 {
-    if reader.buffered().find('\n') is some(end) { return reader.skip(end + 1) }
-    reader.skip(reader.buffered().size)
+fn Lines.skip_line(edit self) {
+  while @fill(1) > 0 {
+    if @input.buffered().find('\n') is some(end) { return @input.skip(end + 1) }
+    @input.skip(@input.size())
   }
 }
+
+fn Lines.fill(edit self, count: Int) -> Int { @input.fill(count, () => @source.next()) }

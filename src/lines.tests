@@ -5,7 +5,7 @@ with Fs, Disk, FileInfo, FileControl = FakeDisk.new()
 fn lines_of(text: Str) -> List<Line> {
   Fs.files["feed.csv"] = copy text.bytes
   var found = List<Line>()
-  for_each(io.reader("feed.csv"), line => found.push(line))
+  for_each(Source.open("feed.csv"), line => found.push(line))
   found
 }
 

@@ -7,9 +7,11 @@ import system
 import ./controller
 import ./gas { Grams }
 import ./intake { Intake }
+import ./lines { Lines }
 import ./logbook
 import ./plant { Plant, Skid }
 import ./skid { enrich }
+import ./source { Source }
 import ./tank { Contents, Tank }
 import ./totals { Tallies, Totals }
 
@@ -75,8 +77,18 @@ claim before logbook.Condition.new(_) { not logbook.Condition.new called }
 claim never uses Stdout except [logbook.write, cli.read, cli.report]
 
 // However long a feed's line is, no skid asks to hold more than a little of it.
-claim before io.Reader.fill(_, bytes) { bytes <= 4096 }
-claim never uses files.read except [io.read, io.stat, io.reader, io.Reader.fill]
+claim before Lines.fill(_, bytes) { bytes <= 4096 }
+claim never uses Source.next except [Lines.fill]
+claim before io.File.read_at(_, _, block) { block.size <= 65_536 }
+
+claim never uses files.read except [
+  io.read,
+  io.stat,
+  io.open,
+  io.File.stat,
+  io.File.read_at,
+  io.File.next_at,
+]
 
 claim before io.read(path, _) {
   any cli.read<Options>(_, _, _, _, _) returned options { path == options.plant.path() }
