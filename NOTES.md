@@ -74,8 +74,11 @@
 - Deliveries that are still in the pipe when the last feed ends are answered before the totals. The
   program reads on for 0.1 s to find them, and takes at most 32,768, which is more than a pipe holds.
   Later ones get no answer, and nor does a line that has only partly arrived.
-- If the deliveries can't be read any more, as when their pipe is removed, the log says
-  `deliveries: stopped:` and why. The skids go on, and the exit code is 1.
+- If the deliveries can't be read any more, the log says `deliveries: stopped:` and why. The skids go
+  on, and the exit code is 1.
+- A writer counts only from its first byte. One that has opened a pipe and sent nothing can't be told from
+  no writer, so if the pipe is removed, it has at least 0.5 s to begin.
+- If a new pipe is already in the place of the deliveries when a writer leaves, that one is read.
 - The tank's warning comes right after a start at or below `low_grams`, or a grant that takes the level
   from above that to at or below it, and at no other time.
 - A skid's total counts grants of 0 g as grants, and bad readings as refusals.

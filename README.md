@@ -50,6 +50,10 @@ taken at the start, which has these limits:
   even if a line is part old and part new. To be safe, write a new file and rename it.
 - A change that's made on purpose to keep the checksum is missed.
 
+If a pipe is removed or replaced while it's waiting for a writer, the log says `stopped:` and why, for that
+skid or the deliveries. It does so within 2 s, or before the totals if the feeds end sooner. Lines that were
+already sent are answered, and the rest of the plant goes on. A writer that has begun is heard to its end.
+
 It ends when every feed has. It exits with 0 even if requests or deliveries were refused, with 1 if a
 feed, a reading or a delivery was unusable, with 2 if a setting was wrong and nothing ran, and with 3 if
 the log couldn't be written, as when its disk is full or its reader has gone. At Ctrl-C or SIGTERM it
@@ -126,6 +130,7 @@ A skid looks at the tank and draws from it in one step, so that this check never
 - A plain file that's overwritten, added to or replaced during a run is answered as it was, or stops.
 - Each line of the deliveries is answered once, also from a real pipe whose writers race, leave in the
   middle of a line or never pause.
+- A real pipe that's removed or replaced is reported in time, and loses nothing that was sent.
 - The log's wording, heating values and compositions. Whole logs are compared with a separate model,
   under generated settings, readings and deliveries.
 - A whole run whose log stalls or fails, at each of its entries, and on a real pipe.

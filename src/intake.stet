@@ -16,12 +16,7 @@ pub const name = "deliveries"
 const last_call = 100ms
 const max_waiting_lines = 32_768
 
-// How long to leave a pipe that has ended with nothing in it. One with no name, such as a shell's
-// <(…), would do that again at once, for ever.
-const idle_pause = 50ms
-
 pub unique type Intake {
-  path: Path,
   input: Lines,
   lines_read: Int = 0,
   has_bad_line: Bool = false,
@@ -46,7 +41,7 @@ shared port Skids = Progress { have_ended, mark_ended }
 pub fn open(path: Path) -> Intake {
   // A folder would open, and fail only once the run had begun.
   if io.stat(path)?.kind == :folder { fail io.error(path, :is_folder) }
-  Intake { path, input: Lines(Source.open(path)) }
+  Intake { input: Lines(Source.open(path)) }
 }
 
 // Answers a plain file before the skids run, or a pipe while they do. Returns whether both the
@@ -93,6 +88,10 @@ fn Intake.answer_pipe(edit self) {
   })
 
   for next in waiting { @answer(next) }
+  if @problem is none and @input.source.is_waiting_for_writer() {
+    @problem = @input.source.removal()
+  }
+
   @log_problem()
 }
 
@@ -108,7 +107,7 @@ fn Intake.next(edit self) -> NumberedLine? {
         @lines_read += 1
         if not line.is_blank() { return NumberedLine { number: @lines_read, line } }
       } else if @input.source.is_pipe() {
-        @reopen()
+        @input.reopen()
       } else {
         return none
       }
@@ -118,15 +117,6 @@ fn Intake.next(edit self) -> NumberedLine? {
   }
 
   none
-}
-
-// Once its writers have gone, only a new reader waits for the next. The old one is closed after
-// that has opened, since a pipe with no reader would drop what a quick writer had sent meanwhile.
-fn Intake.reopen(edit self) {
-  if @input.source.position == 0 { _ = tasks.sleep(idle_pause) }
-  next = Source.open(@path)
-  if not next.is_pipe() { fail io.error(@path, :changed) }
-  @input = Lines(next)
 }
 
 fn Intake.answer(edit self, next: NumberedLine) {

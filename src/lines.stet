@@ -51,6 +51,13 @@ pub fn Lines.next(edit self) -> Line? {
   line
 }
 
+// Goes on to a pipe's next writer, once `next` has returned none.
+pub fn Lines.reopen(edit self) {
+  bytes = @source.reopen()
+  @input = streams.Buffer.new()
+  @input.push(bytes)
+}
+
 pub fn for_each<E>(take source: Source, handle: fn(Line) fails E | io.Error) {
   var input = Lines(source)
   while input.next() is some(line) { handle(line) }

@@ -88,6 +88,7 @@ claim never uses files.read except [
   io.File.stat,
   io.File.read_at,
   io.File.next_at,
+  Source.read_now,
 ]
 
 claim before io.read(path, _) {

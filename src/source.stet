@@ -1,23 +1,109 @@
 // Where the bytes of a feed or of the deliveries come from.
 import io
+import system
+import tasks
 import ./snapshot { Snapshot }
 
+// A pipe that's waiting for a writer is looked for this often, and given up one look after it's
+// missed. A writer can't be seen until it sends something, so that gives one time to begin.
+const look_interval = 500ms
+
+// How long to leave a pipe that has ended with nothing in it. One with no name, such as a shell's
+// <(…), would do that again at once, for ever.
+const idle_pause = 50ms
+
+// What a pipe holds, unless its writer has enlarged it.
+const pipe_bytes = 65_536
+
 // Anything but a plain file, such as a terminal, is read as a pipe is, and has no snapshot.
-pub unique type Source { file: io.File, snapshot: Snapshot?, pub readonly position: Size = 0 }
+pub unique type Source {
+  path: Path,
+  file: io.File,
+  opened: io.Stat,
+  snapshot: Snapshot? = none,
+  position: Size = 0,
+}
 
 pub fn Source.open(path: Path) -> Source {
   file = io.open(path)
   opened = file.stat()
   snapshot = if opened.kind == :file { Snapshot.of(file, opened.size) } else { none }
-  Source { file, snapshot }
+  Source { path, file, opened, snapshot }
 }
 
 pub fn Source.is_pipe(self) -> Bool { @snapshot is none }
 
+pub fn Source.is_waiting_for_writer(self) -> Bool { @opened.kind == :pipe and @position == 0 }
+
 // Returns the next bytes, or none at the end. If this is canceled, nothing is lost.
 pub fn Source.next(edit self) -> List<u8>? {
-  match @snapshot {
-    some(snapshot) => snapshot.next(@file, edit @position)
-    none => @file.next_at(edit @position)
+  if @snapshot is some(snapshot) { return snapshot.next(@file, edit @position) }
+  while @is_waiting_for_writer() {
+    removal = @removal()
+    {
+      return tasks.limit_waits(look_interval, () => @file.next_at(edit @position))
+    } catch e {
+      if tasks.is_canceled() or e.reason is not :busy | :canceled { fail e }
+    }
+
+    if removal is some(problem) {
+      bytes = try @read_now(pipe_bytes)
+      return if bytes.is_empty() { fail problem } else { bytes }
+    }
   }
+
+  @file.next_at(edit @position)
+}
+
+// Says why the path no longer leads a writer to this pipe, or returns none if it does.
+pub fn Source.removal(self) -> io.Error? {
+  found = io.stat(@path) catch e { return e }
+  match found {
+    none => io.error(@path, :missing)
+    some(there) => if there.is_same_file(@opened) { none } else { io.error(@path, :changed) }
+  }
+}
+
+// Once a pipe's writers have gone, only a new reader waits for the next. The old one is closed
+// after that has opened, since a pipe with no reader would drop what a quick writer had sent
+// meanwhile.
+//
+// For the same reason, a pipe that has lost its name is kept until it's found to have ended again.
+// This returns any bytes that it read to find that out.
+pub fn Source.reopen(edit self) -> List<u8> {
+  if @position == 0 { _ = tasks.sleep(idle_pause) }
+  file = io.open(@path) catch e { return @read_now(pipe_bytes) else fail e }
+  opened = file.stat()
+  if not opened.is_same_file(@opened) {
+    if @read_now(pipe_bytes) is some(bytes) { return bytes }
+    if opened.kind != :pipe { fail file.error(:changed) }
+  }
+
+  (@file, @opened, @position) = (file, opened, 0)
+  []
+}
+
+// Returns what's in a pipe now, which may be nothing, or none if its writers have gone too.
+//
+// A time limit won't do for this, since on a busy machine it can pass before the read is tried.
+// Tasks switch only at a wait, so here the read is canceled only once it has found nothing. The
+// second sleep allows for a read that gives way to other tasks before it looks.
+fn Source.read_now(edit self, max_bytes: Size) -> List<u8>? {
+  var bytes = List.filled(max_bytes, u8(0))
+  outcome = tasks.cancel_when(
+    () => Disk.read_at_yielding(@file.handle, @position, edit bytes),
+    () => for _ in 0..2 { _ = tasks.sleep(0s) },
+  )
+
+  count = match outcome {
+    :ok(0) => return none
+    :ok(count) => count
+    :canceled | :timed_out => 0
+    :failed(reason) => fail @file.error(reason)
+    :malformed => fail @file.error(:other)
+  }
+
+  @position += count
+  bytes.truncate(count)
+  bytes
 }
