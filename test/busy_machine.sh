@@ -14,7 +14,7 @@ start() {
 END
   mkfifo north.csv dockets
   timeout -s KILL 60 sh -c 'echo $$ > pid; exec "$@"' sh \
-    "$PROGRAM" plant.json north.csv --tank 400 --no-times --deliveries dockets > log &
+    "$PROGRAM" plant.json north.csv --tank 400 --no-times --deliveries dockets > log 2> err &
   controller=$!
   trap 'kill -s KILL "$(cat pid)"' EXIT
   exec 3> north.csv 4> dockets
@@ -39,7 +39,7 @@ starve() {
 
 # Checks that deliveries 1 to $1, of 1 g each, were accepted in order and counted.
 expect_accepted() {
-  accepted=$(awk '$4 == "accepted" && $5 == n + 1 ":" { n++ } END { print n + 0 }' log)
+  accepted=$(awk '$4 == "accepted" && $5 + 0 == n + 1 { n++ } END { print n + 0 }' log)
   [ "$accepted" = "$1" ] || fail "expected $1 to be accepted, and not $accepted"
   grep -q "^total: 400 g at the start, $1 g delivered" log || fail "expected them in the total"
 }
@@ -53,6 +53,45 @@ burst() {
   [ "$code" = 0 ] || fail "expected exit code 0, and not $code"
 }
 
+# Only Linux can enlarge a pipe. Elsewhere a case that needs it sends no whole line.
+enlarge() { perl -e 'fcntl(STDOUT, 1031, 0 + shift) or exit 1' "$1" >&4 2> /dev/null; }
+
+# However much of a pipe is filled, and whatever its writer does next, every whole line is answered.
+backlog() {
+  kilobytes=$1 quarters=$2 writer=$3
+  start
+  count=$((kilobytes * 16 * quarters))
+  if [ "$kilobytes" -gt 64 ] && ! enlarge $((kilobytes * 1024)); then count=0; fi
+  case $writer in *_mid_line) count=$((count > 0 ? count - 1 : 0)) ;; esac
+  seq -f %013.0f,1 "$count" >&4
+  case $writer in *_mid_line) printf D-0,1 >&4 ;; esac
+  case $writer in leaves*) exec 4>&- ;; esac
+  exec 3>&-
+  starve 0.15
+  expect_accepted "$count"
+
+  # Part of a line is refused only if its writer has gone.
+  if [ "$writer" = leaves_mid_line ]; then expected=1; else expected=0; fi
+  [ "$(grep -c '^deliveries' log)" = $((count + expected)) ] || fail "expected no other answer"
+  [ "$code" = "$expected" ] || fail "expected exit code $expected, and not $code"
+}
+
+# A writer that goes on for ever hides nothing that was sent before it, and the run still ends.
+endless() {
+  start
+  enlarge $(($1 * 1024)) || true
+  seq -f %g,1 5000 >&4
+  case $2 in
+    flood) yes 1,1 ;;
+    trickle) while echo 1,1; do :; done ;;
+  esac >&4 2> /dev/null 3>&- &
+  exec 3>&- 4>&-
+  starve 0.15
+  wait
+  expect_accepted 5000
+  [ "$code" = 0 ] || fail "expected exit code 0, and not $code"
+}
+
 cases=
 run_case() {
   mkdir "$*"
@@ -61,6 +100,14 @@ run_case() {
 }
 
 for try in 1 2 3 4; do run_case burst "$try"; done
+for kilobytes in 64 1024; do
+  for quarters in 1 4; do
+    for writer in leaves stays leaves_mid_line stays_mid_line; do
+      run_case backlog "$kilobytes" "$quarters" "$writer"
+    done
+  done
+  for writer in flood trickle; do run_case endless "$kilobytes" "$writer"; done
+done
 
 status=0
 for each in $cases; do wait "$each" || status=1; done
