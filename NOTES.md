@@ -24,6 +24,7 @@
 12. A plant with no margins, or with margins of zero, gets just the fewest whole grams that reach each
     floor, and the same answers as before there were margins.
 13. Every line that's answered from a plain file is one that the file really had.
+14. A delivery that's in the pipe before the feeds end is answered, unless the log says why not.
 
 ## Other rules
 - Each reading stands for one period. A grant is the propane for that period's gas, and a skid's
@@ -71,9 +72,9 @@
   accepted, or the tank has no room for it. Only the first makes the exit code 1.
 - A plain file of deliveries is answered in full before any skid starts. A pipe takes turns with the
   skids, and outlives its writers, with line numbers running on.
-- Deliveries that are still in the pipe when the last feed ends are answered before the totals. The
-  program reads on for 0.1 s to find them, and takes at most 32,768, which is more than a pipe holds.
-  Later ones get no answer, and nor does a line that has only partly arrived.
+- When the last feed ends, the program takes all that's in the deliveries pipe, without waiting for more,
+  and answers it before the totals. Later ones get no answer, and nor does part of a line whose writer
+  is still there.
 - If the deliveries can't be read any more, the log says `deliveries: stopped:` and why. The skids go
   on, and the exit code is 1.
 - A writer counts only from its first byte. One that has opened a pipe and sent nothing can't be told from

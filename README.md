@@ -54,8 +54,9 @@ If a pipe is removed or replaced while it's waiting for a writer, the log says `
 skid or the deliveries. It does so within 2 s, or before the totals if the feeds end sooner. Lines that were
 already sent are answered, and the rest of the plant goes on. A writer that has begun is heard to its end.
 
-It ends when every feed has. It exits with 0 even if requests or deliveries were refused, with 1 if a
-feed, a reading or a delivery was unusable, with 2 if a setting was wrong and nothing ran, and with 3 if
+It ends when every feed has, and it has answered the deliveries that were sent by then, however slow the
+machine. It exits with 0 even if requests or deliveries were refused, with 1 if a feed, a reading or a
+delivery was unusable or its input stopped, with 2 if a setting was wrong and nothing ran, and with 3 if
 the log couldn't be written, as when its disk is full or its reader has gone. At Ctrl-C or SIGTERM it
 stops, logs its totals and ends by that signal, within 10 s even if nobody is reading the log.
 [NOTES.md](NOTES.md) has the units, the limits and the open questions.
@@ -129,7 +130,7 @@ A skid looks at the tank and draws from it in one step, so that this check never
   at any byte gets only the grants of its whole lines.
 - A plain file that's overwritten, added to or replaced during a run is answered as it was, or stops.
 - Each line of the deliveries is answered once, also from a real pipe whose writers race, leave in the
-  middle of a line or never pause.
+  middle of a line or never pause, and from a full one when the program is starved of time.
 - A real pipe that's removed or replaced is reported in time, and loses nothing that was sent.
 - The log's wording, heating values and compositions. Whole logs are compared with a separate model,
   under generated settings, readings and deliveries.

@@ -11,11 +11,6 @@ import ./tank { Receipt, Tank }
 // Its entries begin with this, as a skid's do with its name.
 pub const name = "deliveries"
 
-// When the skids have ended, this is how long the pipe is still read, and for how many lines. The
-// shortest delivery has 4 bytes, and the pipe and its reader each hold 64 KB.
-const last_call = 100ms
-const max_waiting_lines = 32_768
-
 pub unique type Intake {
   input: Lines,
   lines_read: Int = 0,
@@ -50,7 +45,7 @@ pub fn Intake.run_with<E>(
   take self,
   run_skids: concurrent fn() -> Bool fails E | LogLost | tasks.CancelReason,
 ) -> Bool {
-  are_skids_sound = if @input.source.is_pipe() {
+  are_skids_sound = if @input.source.is_live() {
     with Skids = Progress {} {
       tasks.all(
         () => @answer_pipe(),
@@ -80,19 +75,24 @@ fn Intake.answer_pipe(edit self) {
     if tasks.cancel_on_wake(skids_ended, () => @next()) is some(next) { @answer(next) }
   }
 
-  // What's still in the pipe is read first and answered afterward, so a slow log can't cut it
-  // short.
-  var waiting = List<NumberedLine>()
-  tasks.limit_waits(last_call, () => {
-    while waiting.size < max_waiting_lines and @next() is some(next) { waiting.push(next) }
-  })
-
-  for next in waiting { @answer(next) }
-  if @problem is none and @input.source.is_waiting_for_writer() {
-    @problem = @input.source.removal()
+  if @problem is none {
+    @answer_backlog() catch io.Error(e) { @problem = e }
   }
 
   @log_problem()
+}
+
+// What's still in the pipe is read first and answered afterward, so a slow log can't cut it short,
+// and a busy writer can't draw it out.
+fn Intake.answer_backlog(edit self) {
+  removal = @input.source.removal()
+  has_writer = @input.cut_off()
+  while @next() is some(next) {
+    // A writer that's still there may only have got part of the way through its line.
+    if not (has_writer and next.line is :unfinished(_)) { @answer(next) }
+  }
+
+  if not has_writer { @problem = removal }
 }
 
 fn Intake.log_problem(self) {
@@ -106,7 +106,7 @@ fn Intake.next(edit self) -> NumberedLine? {
       if @input.next() is some(line) {
         @lines_read += 1
         if not line.is_blank() { return NumberedLine { number: @lines_read, line } }
-      } else if @input.source.is_pipe() {
+      } else if @input.source.is_live() {
         @input.reopen()
       } else {
         return none

@@ -58,6 +58,9 @@ pub fn Lines.reopen(edit self) {
   @input.push(bytes)
 }
 
+// Makes a pipe end at what has been sent so far. Returns whether a writer may still be sending.
+pub fn Lines.cut_off(edit self) -> Bool { @source.cut_off(bytes => @input.push(bytes)) }
+
 pub fn for_each<E>(take source: Source, handle: fn(Line) fails E | io.Error) {
   var input = Lines(source)
   while input.next() is some(line) { handle(line) }

@@ -22,6 +22,7 @@ pub unique type Source {
   opened: io.Stat,
   snapshot: Snapshot? = none,
   position: Size = 0,
+  is_cut_off: Bool = false,
 }
 
 pub fn Source.open(path: Path) -> Source {
@@ -31,13 +32,15 @@ pub fn Source.open(path: Path) -> Source {
   Source { path, file, opened, snapshot }
 }
 
-pub fn Source.is_pipe(self) -> Bool { @snapshot is none }
+// Whether more may be sent, as down a pipe.
+pub fn Source.is_live(self) -> Bool { @snapshot is none and not @is_cut_off }
 
-pub fn Source.is_waiting_for_writer(self) -> Bool { @opened.kind == :pipe and @position == 0 }
+fn Source.is_waiting_for_writer(self) -> Bool { @opened.kind == :pipe and @position == 0 }
 
 // Returns the next bytes, or none at the end. If this is canceled, nothing is lost.
 pub fn Source.next(edit self) -> List<u8>? {
   if @snapshot is some(snapshot) { return snapshot.next(@file, edit @position) }
+  if @is_cut_off { return none }
   while @is_waiting_for_writer() {
     removal = @removal()
     {
@@ -81,6 +84,26 @@ pub fn Source.reopen(edit self) -> List<u8> {
 
   (@file, @opened, @position) = (file, opened, 0)
   []
+}
+
+// Passes `add` all that's in a pipe now, and reads no more after that. Returns whether a writer has
+// begun and may still be there.
+//
+// A read of a pipe comes up short only if it has emptied the pipe. So the reads grow until one
+// does, however large the pipe is. They go on for that much again, to find the writer's end, or a
+// terminal's other lines, but no further, since a writer may never pause.
+pub fn Source.cut_off(edit self, add: fn([u8])) -> Bool {
+  @is_cut_off = true
+  var room: Size = pipe_bytes, taken = 0
+  while taken <= room {
+    bytes = @read_now(room) else return false
+    if bytes.is_empty() { break }
+    add(bytes)
+    taken += bytes.size
+    if bytes.size == room and @opened.kind == :pipe { (room, taken) = (2 * room, 0) }
+  }
+
+  not @is_waiting_for_writer()
 }
 
 // Returns what's in a pipe now, which may be nothing, or none if its writers have gone too.
