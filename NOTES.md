@@ -79,7 +79,8 @@
   on, and the exit code is 1.
 - A writer counts only from its first byte. One that has opened a pipe and sent nothing can't be told from
   no writer, so if the pipe is removed, it has at least 0.5 s to begin.
-- If a new pipe is already in the place of the deliveries when a writer leaves, that one is read.
+- If the deliveries pipe is removed or replaced under a writer that has begun, the log says so when that
+  writer leaves or the feeds end. But if a new pipe is in its place when the writer leaves, that's read.
 - The tank's warning comes right after a start at or below `low_grams`, or a grant that takes the level
   from above that to at or below it, and at no other time.
 - A skid's total counts grants of 0 g as grants, and bad readings as refusals.

@@ -92,7 +92,7 @@ fn Intake.answer_backlog(edit self) {
     if not (has_writer and next.line is :unfinished(_)) { @answer(next) }
   }
 
-  if not has_writer { @problem = removal }
+  @problem = removal
 }
 
 fn Intake.log_problem(self) {

@@ -35,13 +35,20 @@ pub fn Source.open(path: Path) -> Source {
 // Whether more may be sent, as down a pipe.
 pub fn Source.is_live(self) -> Bool { @snapshot is none and not @is_cut_off }
 
-fn Source.is_waiting_for_writer(self) -> Bool { @opened.kind == :pipe and @position == 0 }
-
 // Returns the next bytes, or none at the end. If this is canceled, nothing is lost.
 pub fn Source.next(edit self) -> List<u8>? {
   if @snapshot is some(snapshot) { return snapshot.next(@file, edit @position) }
   if @is_cut_off { return none }
-  while @is_waiting_for_writer() {
+  if @opened.kind == :pipe and @position == 0 {
+    @await_writer()
+  } else {
+    @file.next_at(edit @position)
+  }
+}
+
+// Returns a pipe's first bytes, or fails if it's removed or replaced before any are sent.
+fn Source.await_writer(edit self) -> List<u8>? {
+  loop {
     removal = @removal()
     {
       return tasks.limit_waits(look_interval, () => @file.next_at(edit @position))
@@ -54,8 +61,6 @@ pub fn Source.next(edit self) -> List<u8>? {
       return if bytes.is_empty() { fail problem } else { bytes }
     }
   }
-
-  @file.next_at(edit @position)
 }
 
 // Says why the path no longer leads a writer to this pipe, or returns none if it does.
@@ -86,8 +91,8 @@ pub fn Source.reopen(edit self) -> List<u8> {
   []
 }
 
-// Passes `add` all that's in a pipe now, and reads no more after that. Returns whether a writer has
-// begun and may still be there.
+// Passes `add` all that's in a pipe now, and reads no more after that. Returns whether a writer may
+// still be there.
 //
 // A read of a pipe comes up short only if it has emptied the pipe. So the reads grow until one
 // does, however large the pipe is. They go on for that much again, to find the writer's end, or a
@@ -103,7 +108,7 @@ pub fn Source.cut_off(edit self, add: fn([u8])) -> Bool {
     if bytes.size == room and @opened.kind == :pipe { (room, taken) = (2 * room, 0) }
   }
 
-  not @is_waiting_for_writer()
+  true
 }
 
 // Returns what's in a pipe now, which may be nothing, or none if its writers have gone too.

@@ -130,7 +130,8 @@ feed() {
   [ "$code" = "$expected" ] || fail "expected exit code $expected, and not $code"
 }
 
-# Writers that have begun are heard to the end, however long their pipes have been gone.
+# Writers that have begun are heard to the end, however long their pipes have been gone. No other
+# tanker could reach the deliveries, though, so the log says that before the totals.
 writers_stay() {
   start
   exec 4> dockets 5> north.csv
@@ -144,7 +145,9 @@ writers_stay() {
   exec 5>&-
   finish
   has 'accepted D-2:' && has 'north line 2: granted' || fail "expected answers"
-  [ "$code" = 0 ] || fail "expected exit code 0, and not $code"
+  has 'north: stopped: its feed has ended' || fail "expected north to go on to its end"
+  has 'deliveries: stopped: "dockets": ' || fail "expected the deliveries to stop"
+  [ "$code" = 1 ] || fail "expected exit code 1, and not $code"
 }
 
 cases=
