@@ -468,6 +468,39 @@ test "nothing is granted if a setting is wrong" with scenarios {
   })
 }
 
+test "nothing runs if --tank or --deliveries is given twice" with scenarios {
+  (options, name) = each(
+    ("--tank 600 --tank 100000 --no-times", "--tank"),
+    ("--tank=600 --no-times --tank 600", "--tank"),
+    ("--tank 600 --deliveries a --deliveries b --no-times", "--deliveries"),
+    ("--deliveries a --tank 600 --no-times --deliveries=a", "--deliveries"),
+  )
+  with_north(`"capacity_grams": 200000,`, lean, () => {
+    write_file("a", "D-1,5000\n")
+    write_file("b", "D-2,100\n")
+    result = run_command("plant.json north.csv {options}")
+    expect result.exit_code == 2 and result.stdout == ""
+    expect result.stderr.contains("{name} was given twice")
+  })
+}
+
+test "--no-times may be given twice" with scenarios {
+  with_north(`"capacity_grams": 200000,`, lean, () => {
+    write_file("a", "D-1,5000\n")
+    result = run_north("--tank=600 --deliveries=a --no-times")
+    expect result.exit_code == 0
+    expect result.stdout.lines() == [
+      "start: 600 g in the tank, with a reserve of 500 g",
+      "deliveries line 1: accepted D-1: 5000 g, making 5600 g in the tank",
+      "north line 2: {lean_grant}, leaving 5169 g in the tank",
+      "north: stopped: its feed has ended",
+      "total north: 431 g, grants 1, refusals 0",
+      "total: 600 g at the start, 5000 g delivered, 431 g granted",
+      "end: 5169 g in the tank",
+    ]
+  })
+}
+
 test "the tank may start full, but not over its capacity" with scenarios {
   with_north(capacity, lean, () => {
     expect run_north("--tank 10000").exit_code == 0
