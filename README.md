@@ -22,7 +22,8 @@ It prints this, with the time in UTC before each line, though the two skids may 
     total: 1200 g at the start, 0 g delivered, 431 g granted
     end: 769 g in the tank
 
-`--no-times` leaves the times off.
+`--no-times` leaves the times off. Giving `--tank` or `--deliveries` twice is an error, even with the same
+value.
 
 ## What it reads
 - **The plant** is a JSON file such as [example/plant.json](example/plant.json). It has the tank's

@@ -175,7 +175,7 @@ fn report(exit_code: u8, message: Str) -> u8 {
 const grace = 8s
 
 fn main() -> u8 {
-  options = cli.read<Options>("enrich") catch e { return cli.report(e) }
+  options = cli.read<Options>("enrich", reject_repeats: true) catch e { return cli.report(e) }
   source = io.read(options.plant.path()) catch e { return report(2, "{e}") }
   settings = plant.parse(source) catch e { return report(2, "{options.plant.text()}: {e}") }
   if settings.capacity_grams is some(capacity) and options.tank > capacity {
