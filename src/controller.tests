@@ -1,6 +1,6 @@
 // These tests make trouble for the log, and watch the tank meanwhile.
 import sim
-import system { FakeDisk, FsError }
+import system { FakeDisk, FsError, OpenFile }
 import ./model { ModelPlant, ModelSkid, Sample }
 
 // The tank starts low, and deliveries bring it to 2,000 g. Then three skids all draw propane, until
@@ -248,4 +248,81 @@ test "however a file changes, it's answered as it was, or the log says that it s
   has_stopped = Received.all().any(entry => entry.starts_with("{name}: stopped: \""))
   expect is_sound == not has_stopped
   expect if has_stopped { change == :overwrite } else { entries.size == answers.size }
+}
+
+// A disk on which each read of some files takes a while. They're known by their inodes.
+type SlowDisk { delays: Map<Int, Duration> }
+
+SlowDisk is Disk {
+  forward open,
+    open_like,
+    open_to_change,
+    open_above,
+    save_target,
+    draft,
+    draft_in_turn,
+    draft_like,
+    create_to_replace,
+    publish,
+    copy_range,
+    read_at,
+    write_at,
+    sync,
+    sync_yielding,
+    resize,
+    reserve,
+    truncate_and_reopen,
+    size,
+    stat_file,
+    lock,
+    is_locked,
+    sync_parent,
+    unlink,
+    keep_open,
+    free_space,
+    close,
+    real_path
+
+  fn read_at_yielding(self, f: OpenFile, at: Int, edit into: [u8]) -> Disk.read_at_yielding {
+    if Disk.stat_file(f) is :ok(stat) and @delays.get(stat.inode) is some(delay) {
+      _ = tasks.sleep(delay)
+    }
+
+    Disk.read_at_yielding(f, at, edit into)
+  }
+}
+
+// A feed with no text is missing.
+data SlowFeed { name: Text, text: Text?, delay: Duration }
+
+fn run_slow_feeds(feeds: [SlowFeed], level: Grams) {
+  var delays = Map<Int, Duration>(), paths = List<Path>()
+  for feed in feeds {
+    path: Path = "./{feed.name}.csv"
+    paths.push(path)
+    io.save(path, feed.text else continue)
+    if feed.delay > 0s { delays[io.open(path).stat().inode] = feed.delay }
+  }
+
+  with Disk = SlowDisk { delays }, Stdout = TroubledReader { troubled_write: -1, delay: 0s } {
+    _ = run(like_skids(feeds.map(feed => feed.name[..])), level, paths, none, true)
+  }
+}
+
+test "like skids share the tank evenly, though one's feed is still on the disk" {
+  sim.set_max_delay(0ms)
+  text = model.header + old_reading.repeat(20)
+  (north_delay, south_delay) = each((10ms, 0ms), (0ms, 10ms))
+  run_slow_feeds(
+    [
+      SlowFeed { name: "north", text, delay: north_delay },
+      SlowFeed { name: "south", text, delay: south_delay },
+    ],
+    9120,
+  )
+
+  expect Received.all().filter(entry => entry.starts_with("total ")) == [
+    "total north: 4310 g, grants 10, refusals 10",
+    "total south: 4310 g, grants 10, refusals 10",
+  ]
 }
