@@ -326,3 +326,50 @@ test "like skids share the tank evenly, though one's feed is still on the disk" 
     "total south: 4310 g, grants 10, refusals 10",
   ]
 }
+
+type Opening = header | wrong_header | missing
+type FeedLine = reading | bad | blank | longer_than_a_read
+type FeedLines = List<FeedLine> where it.size <= 6
+type Milliseconds = Int where 0 <= it <= 5000
+data DrawnFeed { opening: Opening, lines: FeedLines, delay: Milliseconds }
+
+fn DrawnFeed.text(self) -> Text? {
+  body = @lines.map(line => match line {
+    :reading => Text(old_reading)
+    :bad => "bad\n"
+    :blank => "\n"
+    :longer_than_a_read => "x".repeat(70_000) + "\n"
+  })
+
+  match @opening {
+    :header => model.header + body.join("")
+    :wrong_header => "wrong\n" + body.join("")
+    :missing => none
+  }
+}
+
+test "no skid has a second turn before another has had its first, on any disk" (
+  drawn: [DrawnFeed; 4],
+) {
+  names = ["north", "south", "east", "west"]
+  feeds = [0, 1, 2, 3].map(i => {
+    SlowFeed { name: names[i], text: drawn[i].text(), delay: Duration.from_ms(drawn[i].delay) }
+  })
+
+  run_slow_feeds(feeds, 5000)
+  var answered = Map<Text, Int>(), turns = List<Int>()
+  for entry in Received.all().filter(entry => entry.contains(" line ")) {
+    if entry.contains(": stopped: ") { continue }
+    edit count = answered.get_or_insert(entry.cut(' ').0, 0)
+    count += 1
+    turns.push(count)
+  }
+
+  expect turns == turns.sorted()
+
+  // A feed that has ended or stopped holds up nobody.
+  for i, feed in drawn {
+    expect (answered.get(names[i]) else 0)
+      == if feed.opening == :header { feed.lines.count(line => line != :blank) } else { 0 }
+  }
+}

@@ -56,3 +56,27 @@ trap - EXIT
 code=0
 wait "$controller" || code=$?
 [ "$code" = 1 ] || { echo "expected exit code 1 for the noise, but got $code"; exit 1; }
+
+# Plain files take turns without waiting for a pipe, whether it has no writer or a silent one. One
+# of them is dropped from the system's cache, where that can be done.
+skid() { echo "{\"name\": \"$1\", \"band\": {\"floor\": 37.5, \"ceiling\": 39}, \"max_draw_grams\": 900}"; }
+cat > plant.json <<END
+{"reserve_grams": 500, "period_seconds": 60,
+ "skids": [$(skid north), $(skid east), $(skid south), $(skid west)]}
+END
+{ echo "$header"; yes 600,96,2,1.5,0.5 | head -n 20; } | tee feeds/east.csv > feeds/west.csv
+{ sync feeds/east.csv && dd if=feeds/east.csv iflag=nocache count=0; } 2> /dev/null || true
+exec 4<> feeds/south.csv
+echo "$header" >&4
+: > log
+"$PROGRAM" plant.json feeds/*.csv --tank 9120 > log 4>&- &
+controller=$!
+trap 'kill "$controller"' EXIT
+wait_for_log 'east: stopped: its feed has ended'
+wait_for_log 'west: stopped: its feed has ended'
+echo "$header" > feeds/north.csv
+exec 4>&-
+wait_for_log 'total east: 4310 g, grants 10, refusals 10'
+wait_for_log 'total west: 4310 g, grants 10, refusals 10'
+trap - EXIT
+wait "$controller"
