@@ -60,7 +60,10 @@
   program looks, the two lines join: `D-` and then `D-7,5000` is accepted as `D-D-7`.
 - A plain file is read only as far as it went when it was opened. Live lines need a named pipe. The
   deliveries are opened before the log starts, and a feed when its skid does.
-- Readings are answered as they arrive, with no wait between periods. Skids with a backlog take turns.
+- Readings are answered as they arrive, with no wait between periods. A skid with a backlog in its pipe
+  takes turns with those that are ready, and waits for no slow disk.
+- Among skids with plain files, a turn is one answer, even a refusal of a bad reading. A blank line
+  isn't one. The order within a round may vary.
 - Every skid has exactly one feed, and a name made of lower-case letters, digits, - and _.
 - Every setting but `capacity_grams`, `low_grams` and `margin` is required, and an unknown one is an
   error. Settings are read once, at the start.

@@ -35,7 +35,8 @@ value.
   that header, and then a reading on each line: the flow in m3/h, and the gas in percent by volume.
   The last line needs its newline too, or it's refused as possibly cut short.
   For live readings, make it a named pipe, keep that open, and send each line in one write. A silent
-  feed holds up no other skid.
+  feed holds up no other skid. Skids whose feeds are plain files take turns from their first reading,
+  however slow the disk is, and don't wait for one that has ended or stopped.
 - **`--tank`** is the grams in the tank at the start. Nothing is saved, so give it afresh each run.
 - **`--deliveries PATH`** needs a capacity, and has `DOCKET,GRAMS` on each line. A delivery goes in whole
   if there's room and its docket hasn't been accepted in this run. A plain file is answered before any
@@ -126,7 +127,7 @@ A skid looks at the tank and draws from it in one step, so that this check never
 
 **Only tested:**
 - Requests and deliveries that race are answered as if made one at a time, and skids with a backlog take
-  turns.
+  turns. For plain files, that's tried under generated delays of the disk.
 - Parsing the command line, the plant, the feeds and the deliveries, and the exit codes. A feed that's cut
   at any byte gets only the grants of its whole lines.
 - A plain file that's overwritten, added to or replaced during a run is answered as it was, or stops.

@@ -8,6 +8,7 @@ import ./intake { Intake }
 import ./lines { Line }
 import ./logbook { Condition, Entry, LogLost, Logbook, Turn, log }
 import ./plant { Plant, Skid }
+import ./rota { Place, Rota, Rounds }
 import ./skid as skids { Outcome }
 import ./source { Source }
 import ./tank { Contents, Tank }
@@ -53,9 +54,11 @@ fn run_plant(plant: Plant, feeds: [Path], take deliveries: Intake?) -> Bool {
 fn run_skids(plant: Plant, feeds: [Path]) -> Bool {
   require feeds.size == plant.skids.size
 
-  soundness = tasks.map_index(feeds.size, i => {
-    run_skid(plant.skids[i], plant.period_seconds, plant.low_grams, feeds[i])
-  })
+  soundness = with Rota = Rounds(feeds.size) {
+    tasks.map_index(feeds.size, i => {
+      run_skid(plant.skids[i], plant.period_seconds, plant.low_grams, feeds[i])
+    })
+  }
 
   soundness.all(is_sound => is_sound)
 }
@@ -110,17 +113,24 @@ fn run_skid(skid: Skid, seconds: Seconds, low: Grams?, feed_path: Path) -> Bool 
   }
 
   var line_number = 0, is_sound = true
-  lines.for_each(Source.open(feed_path), line => {
-    line_number += 1
-    if line_number == 1 {
-      feed.check_header(line)
-    } else if not line.is_blank() {
-      if not answer(skid, seconds, low, line_number, line) { is_sound = false }
+  {
+    var place: Place? = Place()
+    source = Source.open(feed_path)
 
-      // A skid with a backlog mustn't empty the tank before the others have had a turn.
-      _ = tasks.sleep(0s)
-    }
-  }) catch e {
+    // A pipe may stay silent, so nobody waits for its turn.
+    if source.is_live() { place = none }
+    lines.for_each(source, line => {
+      line_number += 1
+      if line_number == 1 {
+        feed.check_header(line)
+      } else if not line.is_blank() {
+        if not answer(skid, seconds, low, line_number, line) { is_sound = false }
+
+        // A skid with a backlog mustn't empty the tank before the others have had a turn.
+        if place is some(held) { held.end_turn() } else { _ = tasks.sleep(0s) }
+      }
+    })
+  } catch e {
     match e {
       LogLost(lost) => fail lost
       tasks.CancelReason(reason) => fail reason
