@@ -1,10 +1,7 @@
 # Notes
 
 ## Open questions
-- **What should a skid get when it can reach its band, but not its whole margin?** The ceiling, its
-  maximum draw or the reserve may be in the way, and rule 4 says that it isn't refused. It gets the most
-  whole grams that all three allow, as that's nearest to its aim. So it can land right at its ceiling,
-  or take the last of the propane. The other choice is to give it only what reaches its floor.
+None.
 
 ## Rules that must always hold
 1. However deliveries and requests interleave, no grant takes the tank below its reserve, and the tank
@@ -25,13 +22,13 @@
     floor, and the same answers as before there were margins.
 13. Every line that's answered from a plain file is one that the file really had.
 14. A delivery that's in the pipe before the feeds end is answered, unless the log says why not.
+15. A skid that can reach its band, but not its whole margin, gets the most whole grams that its ceiling,
+    its maximum draw and the reserve allow. That may be the last of the propane.
 
 ## Other rules
 - Each reading stands for one period. A grant is the propane for that period's gas, and a skid's
   maximum draw is per reading.
 - A skid with lean gas aims for its floor plus its margin, with the fewest whole grams that get there.
-  If its ceiling, its maximum draw or the reserve allows fewer, it gets the most that they allow, so
-  long as that reaches its floor.
 - A margin may be wider than its band, up to the 9.2e15 that its type holds. One in quotes, or null, isn't
   a number. One that isn't JSON at all, such as `.2`, is reported by its place in the file, not by name.
 - A reading is never refused for its margin. A refusal's grams are those that reach the floor.

@@ -61,7 +61,7 @@ machine. It exits with 0 even if requests or deliveries were refused, with 1 if 
 delivery was unusable or its input stopped, with 2 if a setting was wrong and nothing ran, and with 3 if
 the log couldn't be written, as when its disk is full or its reader has gone. At Ctrl-C or SIGTERM it
 stops, logs its totals and ends by that signal, within 10 s even if nobody is reading the log.
-[NOTES.md](NOTES.md) has the units, the limits and the open questions.
+[NOTES.md](NOTES.md) has the units, the limits and the other rules.
 
 ## Aiming above the floor
 A grant takes lean gas only just to its floor, so a small error in a meter can leave it under. To allow
@@ -76,6 +76,8 @@ is a number, zero or more, with up to 3 decimal places and no quotes. Leaving it
 - Gas that's already in its band gets no propane, even if it's short of the margin.
 - If the ceiling, the maximum draw or the tank's reserve is in the way, the skid gets the most that they
   allow, so long as that reaches its floor. The entry is an ordinary grant, and shows where it landed.
+- One skid's margin can take propane that another needed for its floor. If two each need 431 g and the
+  tank can spare 900 g, a margin of 0.2 gives the first 499 g, and the second is refused.
 - A margin as wide as the band takes the blend right up to its ceiling, where a meter's error can put it
   over. So keep it well inside the band.
 - A reading is refused only if it can't reach its band, and the grams that the entry says it needs are

@@ -277,6 +277,27 @@ test "a skid aims for its floor plus its margin" with scenarios {
   })
 }
 
+test "a skid that can't have its whole margin gets the most that it may" with scenarios {
+  with_north(`"capacity_grams": 200000,`, lean + lean + lean, () => {
+    set_margin("0.2")
+    change_plant("900", "470")
+    result = run_north("--tank 1410")
+    expect result.exit_code == 0
+    expect result.stdout.lines() == [
+      "start: 1410 g in the tank, with a reserve of 500 g",
+      "north line 2: granted 470 g: 36.195 to 37.615 MJ/m3 "
+        + "(CH4 93.64%, C3H8 2.46%, CO2 1.95%, N2 1.46%, O2 0.49%), leaving 940 g in the tank",
+      "north line 3: granted 440 g: 36.195 to 37.526 MJ/m3 "
+        + "(CH4 93.79%, C3H8 2.30%, CO2 1.95%, N2 1.47%, O2 0.49%), leaving 500 g in the tank",
+      "north line 4: refused: needs 431 g, but the tank has 0 g above its reserve",
+      "north: stopped: its feed has ended",
+      "total north: 910 g, grants 2, refusals 1",
+      "total: 1410 g at the start, 0 g delivered, 910 g granted",
+      "end: 500 g in the tank",
+    ]
+  })
+}
+
 test "a margin of zero is the same as none" with scenarios {
   with_north("", lean + in_band + less_lean, () => {
     without = run_north("--tank 5000")
