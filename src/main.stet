@@ -87,8 +87,7 @@ claim never uses files.read except [
   io.open,
   io.File.stat,
   io.File.read_at,
-  io.File.next_at,
-  Source.read_now,
+  Source.read,
 ]
 
 claim before io.read(path, _) {

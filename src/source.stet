@@ -15,6 +15,9 @@ const idle_pause = 50ms
 // What a pipe holds, unless its writer has enlarged it.
 const pipe_bytes = 65_536
 
+// Each silent pipe keeps a buffer of this size waiting, and there may be thousands of them.
+const chunk_bytes = 4096
+
 // Anything but a plain file, such as a terminal, is read as a pipe is, and has no snapshot.
 pub unique type Source {
   path: Path,
@@ -37,30 +40,29 @@ pub fn Source.is_live(self) -> Bool { @snapshot is none and not @is_cut_off }
 
 // Returns the next bytes, or none at the end. If this is canceled, nothing is lost.
 pub fn Source.next(edit self) -> List<u8>? {
+  claim before Source.read(_, bytes) { bytes <= 4096 }
+
   if @snapshot is some(snapshot) { return snapshot.next(@file, edit @position) }
   if @is_cut_off { return none }
-  if @opened.kind == :pipe and @position == 0 {
-    @await_writer()
-  } else {
-    @file.next_at(edit @position)
+  loop {
+    bytes = try if @opened.kind == :pipe and @position == 0 {
+      @await_writer()
+    } else {
+      @read(chunk_bytes)
+    }
+
+    if not bytes.is_empty() { return bytes }
+    if tasks.is_canceled() { fail @file.error(:canceled) }
   }
 }
 
-// Returns a pipe's first bytes, or fails if it's removed or replaced before any are sent.
+// Waits a while for a pipe's first bytes. Fails if it has been removed or replaced, and has none.
 fn Source.await_writer(edit self) -> List<u8>? {
-  loop {
-    removal = @removal()
-    {
-      return tasks.limit_waits(look_interval, () => @file.next_at(edit @position))
-    } catch e {
-      if tasks.is_canceled() or e.reason is not :busy | :canceled { fail e }
-    }
-
-    if removal is some(problem) {
-      bytes = try @read_now(pipe_bytes)
-      return if bytes.is_empty() { fail problem } else { bytes }
-    }
-  }
+  problem = @removal() else return tasks.limit_waits(look_interval, () => @read(chunk_bytes))
+  _ = tasks.sleep(look_interval)
+  bytes = try @read_now(chunk_bytes)
+  if bytes.is_empty() { fail problem }
+  bytes
 }
 
 // Says why the path no longer leads a writer to this pipe, or returns none if it does.
@@ -80,10 +82,10 @@ pub fn Source.removal(self) -> io.Error? {
 // This returns any bytes that it read to find that out.
 pub fn Source.reopen(edit self) -> List<u8> {
   if @position == 0 { _ = tasks.sleep(idle_pause) }
-  file = io.open(@path) catch e { return @read_now(pipe_bytes) else fail e }
+  file = io.open(@path) catch e { return @read_now(chunk_bytes) else fail e }
   opened = file.stat()
   if not opened.is_same_file(@opened) {
-    if @read_now(pipe_bytes) is some(bytes) { return bytes }
+    if @read_now(chunk_bytes) is some(bytes) { return bytes }
     if opened.kind != :pipe { fail file.error(:changed) }
   }
 
@@ -117,13 +119,13 @@ pub fn Source.cut_off(edit self, add: fn([u8])) -> Bool {
 // Tasks switch only at a wait, so here the read is canceled only once it has found nothing. The
 // second sleep allows for a read that gives way to other tasks before it looks.
 fn Source.read_now(edit self, max_bytes: Size) -> List<u8>? {
-  var bytes = List.filled(max_bytes, u8(0))
-  outcome = tasks.cancel_when(
-    () => Disk.read_at_yielding(@file.handle, @position, edit bytes),
-    () => for _ in 0..2 { _ = tasks.sleep(0s) },
-  )
+  tasks.cancel_when(() => @read(max_bytes), () => for _ in 0..2 { _ = tasks.sleep(0s) })
+}
 
-  count = match outcome {
+// Waits for a pipe's next bytes, or returns none at its end. An interrupted wait gives no bytes.
+fn Source.read(edit self, max_bytes: Size) -> List<u8>? {
+  var bytes = List.filled(max_bytes, u8(0))
+  count = match Disk.read_at_yielding(@file.handle, @position, edit bytes) {
     :ok(0) => return none
     :ok(count) => count
     :canceled | :timed_out => 0
