@@ -50,6 +50,8 @@ taken at the start, which has these limits:
   The old lines are answered, and the new ones aren't.
 - If a file is half overwritten when it's opened, and its writer stays paused, it's taken as it stands,
   even if a line is part old and part new. To be safe, write a new file and rename it.
+- If a file is overwritten with a longer one just as it's opened, the new one is read as far as the old
+  one went. A line that's cut there is refused.
 - A change that's made on purpose to keep the checksum is missed.
 
 If a pipe is removed or replaced while it's waiting for a writer, the log says `stopped:` and why, for that
