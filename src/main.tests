@@ -220,6 +220,28 @@ test "only a bad delivery makes the exit code 1, and the next line is still read
   })
 }
 
+test "each bad delivery says why, and a blank line is counted but not answered" with scenarios {
+  with_north(capacity, lean, () => {
+    huge = "1" + "0".repeat(25)
+    result = run_with_dockets(400, "D-1,0\nD_1,500\n\nD-1 500\nD-1,{huge}\nD-1,0531\n")
+    expect result.exit_code == 1
+    expect result.stdout.lines() == [
+      "start: 400 g in the tank, with a reserve of 500 g",
+      "deliveries line 1: refused: bad delivery: the grams must be a whole number above zero",
+      "deliveries line 2: refused: bad delivery: "
+        + "the docket must be made of ASCII letters, digits and -",
+      "deliveries line 4: refused: bad delivery: the line must be DOCKET,GRAMS",
+      "deliveries line 5: refused: D-1 brings {huge} g, but the tank has room for 9600 g",
+      "deliveries line 6: accepted D-1: 531 g, making 931 g in the tank",
+      "north line 2: {lean_grant}, leaving 500 g in the tank",
+      "north: stopped: its feed has ended",
+      "total north: 431 g, grants 1, refusals 0",
+      "total: 400 g at the start, 531 g delivered, 431 g granted",
+      "end: 500 g in the tank",
+    ]
+  })
+}
+
 test "nothing runs if the deliveries can't be taken" with scenarios {
   (settings, path, message) = each(
     ("", "north.csv", "--deliveries needs the plant to have capacity_grams"),
@@ -382,6 +404,26 @@ test "the smallest margin counts" with scenarios {
   })
 }
 
+test "a margin stops under the ceiling, of a band that's written in quotes" with scenarios {
+  with_north("", lean + in_band, () => {
+    change_plant("37.5", `"37.5"`)
+    change_plant("39", `"37.7"`)
+    set_margin("0.5")
+    result = run_north("--tank 5000")
+    expect result.exit_code == 0
+    expect result.stdout.lines() == [
+      "start: 5000 g in the tank, with a reserve of 500 g",
+      "north line 2: granted 498 g: 36.195 to 37.697 MJ/m3 "
+        + "(CH4 93.50%, C3H8 2.60%, CO2 1.95%, N2 1.46%, O2 0.49%), leaving 4502 g in the tank",
+      "north line 3: granted 0 g: the gas is already in band at 37.553 MJ/m3",
+      "north: stopped: its feed has ended",
+      "total north: 498 g, grants 2, refusals 0",
+      "total: 5000 g at the start, 0 g delivered, 498 g granted",
+      "end: 4502 g in the tank",
+    ]
+  })
+}
+
 test "nothing runs if a margin is wrong" with scenarios {
   (margin, reason) = each(
     ("-0.1", "must be at least 0"),
@@ -472,6 +514,100 @@ test "a missing feed stops only its own skid" with scenarios {
   })
 }
 
+test "a spreadsheet's feed is read, and its blank lines are counted but not answered"
+    with scenarios {
+  lines = [
+    "\u{feff}" + header.trim(),
+    ` 600 ,"96",2,1.5,1.5`,
+    "",
+    "0.1,96,2,1.5,0.5",
+    "600,96,2,1.5,1.5001",
+    "600,96,2,1.5",
+    "  ",
+    "600,95,2,1.5,0.5",
+  ]
+
+  with_north("", "", () => {
+    write_file("north.csv", lines.join("\r\n") + "\r\n")
+    result = run_north("--tank 5000")
+    expect result.exit_code == 1
+    expect result.stdout.lines() == [
+      "start: 5000 g in the tank, with a reserve of 500 g",
+      "north line 2: granted 550 g: 35.837 to 37.501 MJ/m3 "
+        + "(CH4 92.33%, C3H8 2.86%, CO2 1.92%, N2 1.44%, O2 1.44%), leaving 4450 g in the tank",
+      "north line 4: refused: 0 g falls short of the band, and 1 g overshoots it",
+      "north line 5: refused: bad reading: the percentages must add up to between 99 and 101",
+      "north line 6: refused: bad reading: a row has a different number of cells than the header",
+      "north line 8: granted 437 g: 36.180 to 37.502 MJ/m3 "
+        + "(CH4 93.76%, C3H8 2.29%, CO2 1.97%, N2 1.48%, O2 0.49%), leaving 4013 g in the tank",
+      "north: stopped: its feed has ended",
+      "total north: 987 g, grants 2, refusals 3",
+      "total: 5000 g at the start, 0 g delivered, 987 g granted",
+      "end: 4013 g in the tank",
+    ]
+  })
+}
+
+test "a line may have 4,096 bytes with its newline, and no more" with scenarios {
+  with_north("", lean.trim().pad_end(4095) + "\n" + lean.trim().pad_end(4096) + "\n" + lean, () => {
+    result = run_north("--tank 5000")
+    expect result.exit_code == 1
+    expect result.stdout.lines() == [
+      "start: 5000 g in the tank, with a reserve of 500 g",
+      "north line 2: {lean_grant}, leaving 4569 g in the tank",
+      "north line 3: refused: bad reading: the line is longer than 4096 bytes",
+      "north line 4: {lean_grant}, leaving 4138 g in the tank",
+      "north: stopped: its feed has ended",
+      "total north: 862 g, grants 2, refusals 1",
+      "total: 5000 g at the start, 0 g delivered, 862 g granted",
+      "end: 4138 g in the tank",
+    ]
+  })
+}
+
+test "the deliveries are answered though the only feed has no header" with scenarios {
+  with_north(capacity, "", () => {
+    write_file("north.csv", each(lean + lean, "\n" + header + lean))
+    result = run_with_dockets(400, "D-7,5000\n")
+    expect result.exit_code == 1
+    expect result.stdout.lines() == [
+      "start: 400 g in the tank, with a reserve of 500 g",
+      "deliveries line 1: accepted D-7: 5000 g, making 5400 g in the tank",
+      "north: stopped: the first line must be flow,methane,carbon_dioxide,nitrogen,oxygen",
+      "total north: 0 g, grants 0, refusals 0",
+      "total: 400 g at the start, 5000 g delivered, 0 g granted",
+      "end: 5400 g in the tank",
+    ]
+  })
+}
+
+fn log_of_unread_feed(reason: Str) -> Text {
+  [
+    "start: 1200 g in the tank, with a reserve of 500 g",
+    "north: stopped: {reason}",
+    "total north: 0 g, grants 0, refusals 0",
+    "total: 1200 g at the start, 0 g delivered, 0 g granted",
+    "end: 1200 g in the tank\n",
+  ].join("\n")
+}
+
+test "an empty feed is reported, but an empty file of deliveries isn't" with scenarios {
+  with_north(capacity, "", () => {
+    write_file("north.csv", "")
+    result = run_with_dockets(1200, "")
+    expect result.exit_code == 1
+    expect result.stdout == log_of_unread_feed("its feed was empty")
+  })
+}
+
+test "a run whose only feed is missing still has its totals" with scenarios {
+  scenarios.run(main, autostart: false, files: [("plant.json", north_plant(""))], () => {
+    result = run_north("--tank 1200")
+    expect result.exit_code == 1
+    expect result.stdout == log_of_unread_feed(`"north.csv": no such file or folder`)
+  })
+}
+
 test "nothing is granted if a setting is wrong" with scenarios {
   with_feeds(header + lean, header, () => {
     expect run_command("other.json {feeds} --tank 1000")
@@ -541,6 +677,14 @@ test "each skid must have exactly one feed" with scenarios {
   with_feeds(header + lean, header + lean, () => {
     expect run_command("plant.json {given} --tank 1000")
       == CommandResult { exit_code: 2, stderr: "enrich: {message}\n" }
+  })
+}
+
+test "a spare feed is refused, even if it's there and sound" with scenarios {
+  with_north("", lean, () => {
+    write_file("west.csv", header + lean)
+    expect run_command("plant.json north.csv west.csv --tank 1200 --no-times")
+      == CommandResult { exit_code: 2, stderr: "enrich: west.csv is no skid's feed\n" }
   })
 }
 
