@@ -4,13 +4,13 @@ import semaphore { Semaphore }
 import tasks
 import ./feed
 import ./gas { Batch, Grams, Seconds }
-import ./intake { Intake }
+import ./input { Input }
+import ./intake
 import ./lines { Line }
 import ./logbook { Condition, Entry, LogLost, Logbook, Turn, log }
 import ./plant { Plant, Skid }
 import ./rota { Place, Rota, Rounds }
 import ./skid as skids { Outcome }
-import ./source { Source }
 import ./tank { Contents, Tank }
 import ./totals { Tallies, Totals }
 
@@ -21,7 +21,7 @@ pub fn run(
   plant: Plant,
   level: Grams,
   feeds: [Path],
-  take deliveries: Intake?,
+  take deliveries: Input?,
   has_times: Bool,
 ) -> Bool {
   with Tank = Contents(level, plant.reserve_grams, plant.capacity_grams),
@@ -32,11 +32,11 @@ pub fn run(
   }
 }
 
-fn run_plant(plant: Plant, feeds: [Path], take deliveries: Intake?) -> Bool {
+fn run_plant(plant: Plant, feeds: [Path], take deliveries: Input?) -> Bool {
   tasks.uncanceled(forever, () => log_start(plant))
   is_sound = match take deliveries {
     none => run_skids(plant, feeds)
-    some(source) => source.run_with(() => run_skids(plant, feeds))
+    some(opened) => intake.run_with(opened, () => run_skids(plant, feeds))
   } catch tasks.CancelReason(_) {
     false
   }
@@ -115,11 +115,11 @@ fn run_skid(skid: Skid, seconds: Seconds, low: Grams?, feed_path: Path) -> Bool 
   var line_number = 0, is_sound = true
   {
     var place: Place? = Place()
-    source = Source.open(feed_path)
+    var opened = input.open(feed_path)
 
     // A pipe may stay silent, so nobody waits for its turn.
-    if source.is_live() { place = none }
-    lines.for_each(source, line => {
+    if opened is :pipe(_) { place = none }
+    lines.for_each(edit opened, line => {
       line_number += 1
       if line_number == 1 {
         feed.check_header(line)

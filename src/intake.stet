@@ -3,16 +3,18 @@ import io
 import semaphore
 import tasks
 import ./delivery { Delivery }
-import ./lines { Line, Lines }
+import ./input { Input }
+import ./lines { Line, Lines, Source }
 import ./logbook { Entry, LogLost, log }
-import ./source { Source }
+import ./pipe { Pipe }
+import ./snapshot { Snapshot }
 import ./tank { Receipt, Tank }
 
 // Its entries begin with this, as a skid's do with its name.
 pub const name = "deliveries"
 
-pub unique type Intake {
-  input: Lines,
+unique type Intake {
+  lines: Lines = Lines(),
   lines_read: Int = 0,
   has_bad_line: Bool = false,
   problem: io.Error? = none,  // why nothing more can be read
@@ -33,22 +35,27 @@ fn Progress.mark_ended(edit self) {
 
 shared port Skids = Progress { have_ended, mark_ended }
 
-pub fn open(path: Path) -> Intake {
+pub fn open(path: Path) -> Input {
   // A folder would open, and fail only once the run had begun.
   if io.stat(path)?.kind == :folder { fail io.error(path, :is_folder) }
-  Intake { input: Lines(Source.open(path)) }
+  input.open(path)
 }
 
 // Answers a plain file before the skids run, or a pipe while they do. Returns whether both the
 // skids and the deliveries were sound.
-pub fn Intake.run_with<E>(
-  take self,
+pub fn run_with<E>(
+  take deliveries: Input,
   run_skids: concurrent fn() -> Bool fails E | LogLost | tasks.CancelReason,
 ) -> Bool {
-  are_skids_sound = if @input.source.is_live() {
-    with Skids = Progress {} {
+  var intake = Intake {}
+  are_skids_sound = match edit deliveries {
+    :plain_file(snapshot) => {
+      intake.answer_file(edit snapshot)
+      run_skids()
+    }
+    :pipe(pipe) => with Skids = Progress {} {
       tasks.all(
-        () => @answer_pipe(),
+        () => intake.answer_pipe(edit pipe),
         () => {
           is_sound = run_skids()
           Skids.mark_ended()
@@ -56,67 +63,73 @@ pub fn Intake.run_with<E>(
         },
       ).1
     }
-  } else {
-    @answer_file()
-    run_skids()
   }
 
-  are_skids_sound and not @has_bad_line and @problem is none
+  are_skids_sound and not intake.has_bad_line and intake.problem is none
 }
 
-fn Intake.answer_file(edit self) {
-  while @next() is some(next) { @answer(next) }
+fn Intake.answer_file(edit self, edit snapshot: Snapshot) {
+  {
+    while @next(edit snapshot) is some(next) { @answer(next) }
+  } catch io.Error(e) {
+    @problem = e
+  }
+
   @log_problem()
 }
 
-fn Intake.answer_pipe(edit self) {
+fn Intake.answer_pipe(edit self, edit pipe: Pipe) {
   // The skids' end interrupts only the wait for a line, so one that has been read gets its answer.
   while not Skids.have_ended() and @problem is none and not tasks.is_canceled() {
-    if tasks.cancel_on_wake(skids_ended, () => @next()) is some(next) { @answer(next) }
+    if tasks.cancel_on_wake(skids_ended, () => @await_line(edit pipe)) is some(next) {
+      @answer(next)
+    }
   }
 
   if @problem is none {
-    @answer_backlog() catch io.Error(e) { @problem = e }
+    @answer_backlog(edit pipe) catch io.Error(e) { @problem = e }
   }
 
   @log_problem()
+}
+
+// Waits for a line from any writer. Returns none if the wait was interrupted or the pipe failed.
+fn Intake.await_line(edit self, edit pipe: Pipe) -> NumberedLine? {
+  {
+    while tasks.yield_now() {
+      if @next(edit pipe) is some(next) { return next }
+      pipe.reopen()
+    }
+  } catch e {
+    if not tasks.is_canceled() { @problem = e }
+  }
+
+  none
 }
 
 // What's still in the pipe is read first and answered afterward, so a slow log can't cut it short,
 // and a busy writer can't draw it out.
-fn Intake.answer_backlog(edit self) {
-  removal = @input.source.removal()
-  has_writer = @input.cut_off()
-  while @next() is some(next) {
+fn Intake.answer_backlog(edit self, edit pipe: Pipe) {
+  var backlog = pipe.take_backlog()
+  while @next(edit backlog) is some(next) {
     // A writer that's still there may only have got part of the way through its line.
-    if not (has_writer and next.line is :unfinished(_)) { @answer(next) }
+    if not (backlog.may_have_writer and next.line is :unfinished(_)) { @answer(next) }
   }
 
-  @problem = removal
+  @problem = backlog.removal
 }
 
 fn Intake.log_problem(self) {
   if @problem is some(problem) { log("{name}: stopped: {problem}") }
 }
 
-// Returns the next line that isn't blank, or none if there are no more or the wait was interrupted.
-fn Intake.next(edit self) -> NumberedLine? {
-  while @problem is none and tasks.yield_now() {
-    {
-      if @input.next() is some(line) {
-        @lines_read += 1
-        if not line.is_blank() { return NumberedLine { number: @lines_read, line } }
-      } else if @input.source.is_live() {
-        @input.reopen()
-      } else {
-        return none
-      }
-    } catch e {
-      if not tasks.is_canceled() { @problem = e }
-    }
+// Returns the next line that isn't blank, or none at the source's end.
+fn Intake.next(edit self, edit source: any Source) -> NumberedLine? {
+  loop {
+    line = try @lines.next(edit source)
+    @lines_read += 1
+    if not line.is_blank() { return NumberedLine { number: @lines_read, line } }
   }
-
-  none
 }
 
 fn Intake.answer(edit self, next: NumberedLine) {

@@ -2,7 +2,11 @@
 // and goes on after one that's too long.
 import io
 import streams
-import ./source { Source }
+
+pub trait Source {
+  // Returns the next bytes, or none at the end. If this is canceled, nothing is lost.
+  next(edit self) -> List<u8>? fails io.Error
+}
 
 // This counts the line's ending. A reading needs only about 50 bytes.
 pub const max_bytes = 4096
@@ -31,43 +35,31 @@ pub fn Line.whole_text(self) -> Str {
   }
 }
 
-pub unique type Lines {
-  pub readonly source: Source,
-  input: streams.Buffer = streams.Buffer.new(),
-  is_in_long_line: Bool = false,
-}
+// This holds what has been read from a source, and isn't yet a line.
+pub unique type Lines { input: streams.Buffer, is_in_long_line: Bool = false }
 
-pub fn Lines.new(take source: Source) -> Lines { Lines { source } }
+pub fn Lines.new() -> Lines { Lines { input: streams.Buffer.new() } }
 
 // A line that's too long is returned at once, since it may never end. If this is canceled, nothing
-// is lost, and it can be called again.
-pub fn Lines.next(edit self) -> Line? {
-  if @is_in_long_line { @skip_line() }
+// is lost. It can be called again after that or after the end, also with a source that carries on
+// from the last one.
+pub fn Lines.next(edit self, edit source: any Source) -> Line? {
+  if @is_in_long_line { @skip_line(edit source) }
   @is_in_long_line = false
-  if @fill(1) == 0 { return none }
+  if @fill(edit source, 1) == 0 { return none }
 
-  line = @read()
+  line = @read(edit source)
   @is_in_long_line = line is :too_long
   line
 }
 
-// Goes on to a pipe's next writer, once `next` has returned none.
-pub fn Lines.reopen(edit self) {
-  bytes = @source.reopen()
-  @input = streams.Buffer.new()
-  @input.push(bytes)
-}
-
-// Makes a pipe end at what has been sent so far. Returns whether a writer may still be sending.
-pub fn Lines.cut_off(edit self) -> Bool { @source.cut_off(bytes => @input.push(bytes)) }
-
-pub fn for_each<E>(take source: Source, handle: fn(Line) fails E | io.Error) {
-  var input = Lines(source)
-  while input.next() is some(line) { handle(line) }
+pub fn for_each<E>(edit source: any Source, handle: fn(Line) fails E | io.Error) {
+  var lines = Lines()
+  while lines.next(edit source) is some(line) { handle(line) }
 }
 
 // A line that's too long is left unread.
-fn Lines.read(edit self) -> Line {
+fn Lines.read(edit self, edit source: any Source) -> Line {
   loop {
     arrived = @input.buffered().first_items(max_bytes)
     if arrived.find('\n') is some(end) {
@@ -78,7 +70,7 @@ fn Lines.read(edit self) -> Line {
 
     size = arrived.size
     if size == max_bytes { return :too_long }
-    if @fill(size + 1) == size {
+    if @fill(edit source, size + 1) == size {
       line = Line.unfinished(@input.buffered())
       @input.skip(size)
       return line
@@ -86,11 +78,19 @@ fn Lines.read(edit self) -> Line {
   }
 }
 
-fn Lines.skip_line(edit self) {
-  while @fill(1) > 0 {
+fn Lines.skip_line(edit self, edit source: any Source) {
+  while @fill(edit source, 1) > 0 {
     if @input.buffered().find('\n') is some(end) { return @input.skip(end + 1) }
     @input.skip(@input.size())
   }
 }
 
-fn Lines.fill(edit self, count: Int) -> Int { @input.fill(count, () => @source.next()) }
+data SourceEnded {}
+
+// Reads until `count` bytes are held or the source ends, and returns how many are held. The buffer
+// isn't told of an end, since it would never read again, and a pipe may have another writer.
+fn Lines.fill(edit self, edit source: any Source, count: Int) -> Int {
+  @input.fill(count, () => source.next() else fail SourceEnded {}) catch SourceEnded(_) {
+    @input.size()
+  }
+}

@@ -1,11 +1,12 @@
 import system { FakeDisk }
+import ./snapshot { Snapshot }
 
 with Fs, Disk, FileInfo, FileControl = FakeDisk.new()
 
 fn lines_of(text: Str) -> List<Line> {
   Fs.files["feed.csv"] = copy text.bytes
-  var found = List<Line>()
-  for_each(Source.open("feed.csv"), line => found.push(line))
+  var source = Snapshot.of(io.open("feed.csv"), text.size), found = List<Line>()
+  for_each(edit source, line => found.push(line))
   found
 }
 
@@ -35,4 +36,23 @@ test "each line comes out once, whatever is around it" (drawn: DrawnLines, last:
 test "a line that's too long is never skipped as blank" {
   expect lines_of(" \r\n" + " ".repeat(5000) + "600,96,2,1.5,0.5\n ").map(line => line.is_blank())
     == [true, false, true]
+}
+
+// Each none is an end, as when a pipe's writer leaves.
+type Chunks { rest: List<Text?> }
+
+Chunks is Source {
+  fn next(edit self) -> List<u8>? {
+    if @rest.is_empty() { none } else { (try @rest.remove(0)).into_bytes() }
+  }
+}
+
+test "lines go on after an end, and from one source to the next" {
+  var lines = Lines(), first = Chunks { rest: ["a\n", none, "b\nc"] }
+  expect lines.next(edit first) == :whole("a")
+  expect lines.next(edit first) is none
+  expect lines.next(edit first) == :whole("b")
+
+  var second = Chunks { rest: ["d\n"] }
+  expect lines.next(edit second) == :whole("cd")
 }

@@ -6,12 +6,14 @@ import sockets
 import system
 import ./controller
 import ./gas { Grams }
-import ./intake { Intake }
+import ./input { Input }
+import ./intake
 import ./lines { Lines }
 import ./logbook
+import ./pipe { Pipe }
 import ./plant { Plant, Skid }
 import ./skid { enrich }
-import ./source { Source }
+import ./snapshot { Snapshot }
 import ./tank { Contents, Tank }
 import ./totals { Tallies, Totals }
 
@@ -77,8 +79,9 @@ claim before logbook.Condition.new(_) { not logbook.Condition.new called }
 claim never uses Stdout except [logbook.write, cli.read, cli.report]
 
 // However long a feed's line is, no skid asks to hold more than a little of it.
-claim before Lines.fill(_, bytes) { bytes <= 4096 }
-claim never uses Source.next except [Lines.fill]
+claim before Lines.fill(_, _, bytes) { bytes <= 4096 }
+claim before Pipe.next(_) inside Lines.fill { true }
+claim before Snapshot.next(_) inside Lines.fill { true }
 claim before io.File.read_at(_, _, block) { block.size <= 65_536 }
 
 claim never uses files.read except [
@@ -87,7 +90,7 @@ claim never uses files.read except [
   io.open,
   io.File.stat,
   io.File.read_at,
-  Source.read,
+  Pipe.read,
 ]
 
 claim before io.read(path, _) {
@@ -152,7 +155,7 @@ fn feed_paths(skids: [Skid], feeds: [cli.File]) -> List<Path> {
 
 data WrongDeliveries { reason: Text }
 
-fn open_deliveries(settings: Plant, file: cli.File?) -> Intake? {
+fn open_deliveries(settings: Plant, file: cli.File?) -> Input? {
   path = try file?.path()
   if settings.capacity_grams is none {
     fail WrongDeliveries { reason: "--deliveries needs the plant to have capacity_grams" }
@@ -197,6 +200,6 @@ fn main() -> u8 {
     return 0
   }
 
-  input = if options.deliveries is none { "readings" } else { "readings or deliveries" }
-  if is_sound { 0 } else { report(1, "some {input} couldn't be used, as the log says") }
+  lines = if options.deliveries is none { "readings" } else { "readings or deliveries" }
+  if is_sound { 0 } else { report(1, "some {lines} couldn't be used, as the log says") }
 }

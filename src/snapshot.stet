@@ -5,20 +5,23 @@
 // were in the file together. Its size and times can't show that, since adding to it changes both.
 import io
 import xxh
+import ./lines { Source }
 
 const block_bytes = 65_536
 
-pub type Snapshot {
+pub unique type Snapshot {
+  file: io.File,
   size: Int,
   checksums: List<u64> = [],
   problem: io.Error? = none,  // why the checksums stop short of the size
+  offset: Size = 0,           // where the next block begins
 }
 
 // A failure is kept until its block is needed, so that the lines before it are still answered.
-pub fn Snapshot.of(file: io.File, size: Int) -> Snapshot {
-  var snapshot = Snapshot { size }
+pub fn Snapshot.of(take file: io.File, size: Int) -> Snapshot {
+  var snapshot = Snapshot { file, size }
   for at in 0..size by block_bytes {
-    block = read_block(file, at, size) catch e {
+    block = read_block(snapshot.file, at, size) catch e {
       snapshot.problem = e
       break
     }
@@ -29,17 +32,18 @@ pub fn Snapshot.of(file: io.File, size: Int) -> Snapshot {
   snapshot
 }
 
-// Returns the block that begins at `at` and moves `at` past it, or returns none at the end.
-pub fn Snapshot.next(self, file: io.File, edit at: Size) -> List<u8>? {
-  if at >= @size { return none }
-  checksum = @checksums.get(at / block_bytes) else {
-    fail @problem else panic("only a failure leaves a block with no checksum")
-  }
+pub Snapshot is Source {
+  fn next(edit self) -> List<u8>? {
+    if @offset >= @size { return none }
+    checksum = @checksums.get(@offset / block_bytes) else {
+      fail @problem else panic("only a failure leaves a block with no checksum")
+    }
 
-  block = read_block(file, at, @size)
-  if xxh.xxh64(block) != checksum { fail file.error(:changed) }
-  at += block.size
-  block
+    block = read_block(@file, @offset, @size)
+    if xxh.xxh64(block) != checksum { fail @file.error(:changed) }
+    @offset += block.size
+    block
+  }
 }
 
 fn read_block(file: io.File, at: Int, size: Int) -> List<u8> {

@@ -9,26 +9,20 @@ fn saved(size: Int) -> io.File {
 
 test "a file comes out whole, wherever it ends in a block" {
   size = each(0, 1, 65_535, 65_536, 65_537, 131_072)
-  file = saved(size)
-  snapshot = Snapshot.of(file, size)
-  var found = List<u8>(), at: Size = 0
-  while snapshot.next(file, edit at) is some(block) { found.extend(block) }
+  var snapshot = Snapshot.of(saved(size), size), found = List<u8>()
+  while snapshot.next() is some(block) { found.extend(block) }
   expect found == io.read("feed.csv")
 }
 
 test "a change to one byte is noticed, though the file keeps its size" {
-  file = saved(70_000)
-  snapshot = Snapshot.of(file, 70_000)
+  var snapshot = Snapshot.of(saved(70_000), 70_000)
   io.open_to_write("feed.csv").write_at(each(65_536, 69_999), [255])
-  var at: Size = 0
-  expect snapshot.next(file, edit at)?.size == 65_536
-  expect snapshot.next(file, edit at) fails io.Error { reason: :changed, .. }
+  expect snapshot.next()?.size == 65_536
+  expect snapshot.next() fails io.Error { reason: :changed, .. }
 }
 
 test "a file that's cut during the first pass is read as far as the cut's block" {
-  file = saved(70_000)
-  snapshot = Snapshot.of(file, 200_000)
-  var at: Size = 0
-  expect snapshot.next(file, edit at)?.size == 65_536
-  expect snapshot.next(file, edit at) fails io.Error { reason: :changed, .. }
+  var snapshot = Snapshot.of(saved(70_000), 200_000)
+  expect snapshot.next()?.size == 65_536
+  expect snapshot.next() fails io.Error { reason: :changed, .. }
 }
