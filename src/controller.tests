@@ -1,6 +1,8 @@
 // These tests make trouble for the log, and watch the tank meanwhile.
+import io
 import sim
 import system { FakeDisk, FsError, OpenFile }
+import ./logbook { LogLost }
 import ./model { ModelPlant, ModelSkid, Sample }
 
 // The tank starts low, and deliveries bring it to 2,000 g. Then three skids all draw propane, until

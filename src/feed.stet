@@ -5,6 +5,7 @@ import ./lines { Line }
 
 const header = "flow,methane,carbon_dioxide,nitrogen,oxygen"
 
+pub data Empty {}
 pub data WrongHeader {}
 
 WrongHeader is Shown {

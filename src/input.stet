@@ -1,6 +1,5 @@
 // A feed or the deliveries, as it turned out to be when it was opened.
 import io
-import ./lines { Source }
 import ./pipe { Pipe }
 import ./snapshot { Snapshot }
 
@@ -13,14 +12,5 @@ pub fn open(path: Path) -> Input {
     :plain_file(Snapshot.of(file, opened.size))
   } else {
     :pipe(Pipe(path, file, opened))
-  }
-}
-
-pub Input is Source {
-  fn next(edit self) -> List<u8>? {
-    match edit self {
-      :plain_file(snapshot) => snapshot.next()
-      :pipe(pipe) => pipe.next()
-    }
   }
 }

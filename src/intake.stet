@@ -4,7 +4,7 @@ import semaphore
 import tasks
 import ./delivery { Delivery }
 import ./input { Input }
-import ./lines { Line, Lines, Source }
+import ./lines { Line, Lines, NumberedLine }
 import ./logbook { Entry, LogLost, log }
 import ./pipe { Pipe }
 import ./snapshot { Snapshot }
@@ -15,12 +15,9 @@ pub const name = "deliveries"
 
 unique type Intake {
   lines: Lines = Lines(),
-  lines_read: Int = 0,
   has_bad_line: Bool = false,
   problem: io.Error? = none,  // why nothing more can be read
 }
-
-data NumberedLine { number: Int, line: Line }
 
 const skids_ended = tasks.Notify.new()
 
@@ -70,7 +67,7 @@ pub fn run_with<E>(
 
 fn Intake.answer_file(edit self, edit snapshot: Snapshot) {
   {
-    while @next(edit snapshot) is some(next) { @answer(next) }
+    while @lines.next(edit snapshot) is some(next) { @answer(next) }
   } catch io.Error(e) {
     @problem = e
   }
@@ -97,7 +94,7 @@ fn Intake.answer_pipe(edit self, edit pipe: Pipe) {
 fn Intake.await_line(edit self, edit pipe: Pipe) -> NumberedLine? {
   {
     while tasks.yield_now() {
-      if @next(edit pipe) is some(next) { return next }
+      if @lines.next(edit pipe) is some(next) { return next }
       pipe.reopen()
     }
   } catch e {
@@ -111,7 +108,7 @@ fn Intake.await_line(edit self, edit pipe: Pipe) -> NumberedLine? {
 // and a busy writer can't draw it out.
 fn Intake.answer_backlog(edit self, edit pipe: Pipe) {
   var backlog = pipe.take_backlog()
-  while @next(edit backlog) is some(next) {
+  while @lines.next(edit backlog) is some(next) {
     // A writer that's still there may only have got part of the way through its line.
     if not (backlog.may_have_writer and next.line is :unfinished(_)) { @answer(next) }
   }
@@ -121,15 +118,6 @@ fn Intake.answer_backlog(edit self, edit pipe: Pipe) {
 
 fn Intake.log_problem(self) {
   if @problem is some(problem) { log("{name}: stopped: {problem}") }
-}
-
-// Returns the next line that isn't blank, or none at the source's end.
-fn Intake.next(edit self, edit source: any Source) -> NumberedLine? {
-  loop {
-    line = try @lines.next(edit source)
-    @lines_read += 1
-    if not line.is_blank() { return NumberedLine { number: @lines_read, line } }
-  }
 }
 
 fn Intake.answer(edit self, next: NumberedLine) {

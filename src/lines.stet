@@ -16,7 +16,7 @@ pub type Line =
   | unfinished(List<u8>)  // The input ended before a newline, so this may be only part of a line.
   | too_long
 
-pub fn Line.is_blank(self) -> Bool {
+fn Line.is_blank(self) -> Bool {
   match self {
     :whole(bytes) | :unfinished(bytes) => bytes.trim().is_empty()
     :too_long => false
@@ -35,27 +35,34 @@ pub fn Line.whole_text(self) -> Str {
   }
 }
 
+// Numbers start at 1, and count blank lines too.
+pub data NumberedLine { number: Int, line: Line }
+
 // This holds what has been read from a source, and isn't yet a line.
-pub unique type Lines { input: streams.Buffer, is_in_long_line: Bool = false }
+pub unique type Lines { input: streams.Buffer, count: Int = 0, is_in_long_line: Bool = false }
 
 pub fn Lines.new() -> Lines { Lines { input: streams.Buffer.new() } }
 
-// A line that's too long is returned at once, since it may never end. If this is canceled, nothing
-// is lost. It can be called again after that or after the end, also with a source that carries on
-// from the last one.
-pub fn Lines.next(edit self, edit source: any Source) -> Line? {
+// Returns the next line that isn't blank, or none at the end. If this is canceled, nothing is lost.
+// It can be called again after that or after the end, also with a source that carries on from the
+// last one.
+pub fn Lines.next(edit self, edit source: any Source) -> NumberedLine? {
+  loop {
+    line = try @next_even_if_blank(edit source)
+    if not line.is_blank() { return NumberedLine { number: @count, line } }
+  }
+}
+
+// A line that's too long is returned at once, since it may never end.
+pub fn Lines.next_even_if_blank(edit self, edit source: any Source) -> Line? {
   if @is_in_long_line { @skip_line(edit source) }
   @is_in_long_line = false
   if @fill(edit source, 1) == 0 { return none }
 
   line = @read(edit source)
+  @count += 1
   @is_in_long_line = line is :too_long
   line
-}
-
-pub fn for_each<E>(edit source: any Source, handle: fn(Line) fails E | io.Error) {
-  var lines = Lines()
-  while lines.next(edit source) is some(line) { handle(line) }
 }
 
 // A line that's too long is left unread.

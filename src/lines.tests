@@ -5,8 +5,9 @@ with Fs, Disk, FileInfo, FileControl = FakeDisk.new()
 
 fn lines_of(text: Str) -> List<Line> {
   Fs.files["feed.csv"] = copy text.bytes
-  var source = Snapshot.of(io.open("feed.csv"), text.size), found = List<Line>()
-  for_each(edit source, line => found.push(line))
+  var source = Snapshot.of(io.open("feed.csv"), text.size)
+  var lines = Lines(), found = List<Line>()
+  while lines.next_even_if_blank(edit source) is some(line) { found.push(line) }
   found
 }
 
@@ -47,12 +48,12 @@ Chunks is Source {
   }
 }
 
-test "lines go on after an end, and from one source to the next" {
-  var lines = Lines(), first = Chunks { rest: ["a\n", none, "b\nc"] }
-  expect lines.next(edit first) == :whole("a")
+test "lines and their numbers go on past blanks, after an end, and from one source to the next" {
+  var lines = Lines(), first = Chunks { rest: ["a\n \n", none, "\nb\nc"] }
+  expect lines.next(edit first) == NumberedLine { number: 1, line: :whole("a") }
   expect lines.next(edit first) is none
-  expect lines.next(edit first) == :whole("b")
+  expect lines.next(edit first) == NumberedLine { number: 4, line: :whole("b") }
 
   var second = Chunks { rest: ["d\n"] }
-  expect lines.next(edit second) == :whole("cd")
+  expect lines.next(edit second) == NumberedLine { number: 5, line: :whole("cd") }
 }

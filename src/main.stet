@@ -13,6 +13,7 @@ import ./logbook
 import ./pipe { Pipe }
 import ./plant { Plant, Skid }
 import ./skid { enrich }
+import ./skid_task
 import ./snapshot { Snapshot }
 import ./tank { Contents, Tank }
 import ./totals { Tallies, Totals }
@@ -20,8 +21,8 @@ import ./totals { Tallies, Totals }
 // Propane leaves the tank in only one way, so the claims along that way cover every grant.
 claim never uses Tank.withdraw except [tank.request]
 claim never uses tank.request except [enrich]
-claim never uses enrich except [controller.answer]
-claim never uses controller.answer except [controller.run_skid]
+claim never uses enrich except [skid_task.answer_line]
+claim never uses skid_task.answer_line except [skid_task.run]
 
 // It comes in only by a line of the deliveries.
 claim never uses Tank.receive except [intake.answer_line]
@@ -34,8 +35,8 @@ claim before intake.open(path) {
 
 // The skids' totals begin once, and change only as a line of a feed is answered.
 claim before Tallies.new() { not Tallies.new called }
-claim never uses Totals.count_grant except [controller.answer]
-claim never uses Totals.count_refusal except [controller.answer]
+claim never uses Totals.count_grant except [skid_task.answer_line]
+claim never uses Totals.count_refusal except [skid_task.answer_line]
 
 // The tank is made once, with the operator's level, reserve and capacity.
 claim before Contents.new(level, reserve, capacity) {
@@ -47,7 +48,7 @@ claim before Contents.new(level, reserve, capacity) {
 }
 
 // Each skid runs with its own settings and feed, and the plant's period and low mark.
-claim before controller.run_skid(skid, seconds, low, path) {
+claim before skid_task.run(skid, seconds, low, path) {
   any plant.parse(_) returned settings {
     settings.skids.has(skid) and seconds == settings.period_seconds and low == settings.low_grams
   }
@@ -57,8 +58,8 @@ claim before controller.run_skid(skid, seconds, low, path) {
 }
 
 // A request, a delivery or a write is made only in a turn, and only while no entry has been lost.
-// Turns share one permit, and `controller.answer` claims that a request and its entry are in the
-// same turn.
+// Turns share one permit, and `skid_task.answer_line` claims that a request and its entry are in
+// the same turn.
 claim before Semaphore.new(permits) { permits == 1 and not Semaphore.new called }
 
 claim before enrich(_, _) inside semaphore.with_permit {

@@ -35,6 +35,9 @@ pub unique type Place {} cleanup Rota.leave()
 // Each skid takes its place just once.
 pub fn Place.new() -> Place { Place {} }
 
+// Gives up the place now, without waiting for it to be dropped.
+pub fn Place.leave(take self) {}
+
 // Waits until every other member has had its turn in this round, or has left.
 pub fn Place.end_turn(self) {
   round = Rota.current()
