@@ -1,43 +1,13 @@
 #!/bin/sh
 # Stops live runs with a signal: when they're idle, when they're busy, and when the log is stalled.
-set -eu
+. "$(dirname "$0")/helpers.sh"
 
-fail() { echo "$1, but the log ends: $(tail -n 8 log)"; exit 1; }
+write_plant north south
 
-wait_for_log() {
-  for _ in $(seq 400); do
-    if grep -qF -- "$1" log; then return; fi
-    sleep 0.05
-  done
-  fail "expected '$1'"
-}
-
-cat > plant.json <<END
-{"reserve_grams": 500, "period_seconds": 60, "capacity_grams": 1000000000, "skids": [
-  {"name": "north", "band": {"floor": 37.5, "ceiling": 39}, "max_draw_grams": 900},
-  {"name": "south", "band": {"floor": 37, "ceiling": 37.6}, "max_draw_grams": 400}
-]}
-END
-header=flow,methane,carbon_dioxide,nitrogen,oxygen
-reading=600,96,2,1.5,0.5
-
-# Starts a run whose log goes to $1. timeout passes signals on, and undoes the shell's ignoring of
-# Ctrl-C after &. It ends as the program did.
-start() {
-  rm -f north.csv south.csv dockets
-  mkfifo north.csv south.csv dockets
-  : > log
-  timeout --foreground -s KILL 60 "$PROGRAM" plant.json north.csv south.csv --tank 1000 --no-times \
-    --deliveries dockets > "$1" &
-  controller=$!
-  trap 'kill "$controller"' EXIT
-}
-
-expect_exit() {
-  code=0
-  wait "$controller" || code=$?
-  trap - EXIT
-  [ "$code" = "$1" ] || fail "expected exit code $1, and not $code"
+# Starts a run on new pipes, whose log goes to $1.
+start_on_pipes() {
+  make_pipes north.csv south.csv dockets
+  start "$1" plant.json north.csv south.csv --tank 1000 --no-times --deliveries dockets
 }
 
 # Each writer ends when the program does.
@@ -69,7 +39,7 @@ check_totals() {
 
 # North and the deliveries are in the middle of a line, and nobody has opened south's feed.
 for signal in INT:130 TERM:143; do
-  start log
+  start_on_pipes log
   exec 3> north.csv 4> dockets
   printf '%s\n%s\n600,96,2,1.5,0' "$header" "$reading" >&3
   wait_for_log 'north line 2: granted'
@@ -82,9 +52,9 @@ for signal in INT:130 TERM:143; do
   [ "$(wc -l < log)" -eq 8 ] || fail "expected no answer to a partial line"
 done
 
-start log
+start_on_pipes log
 flood
-for source in north south deliveries; do wait_for_log "$source line 100:"; done
+for name in north south deliveries; do wait_for_log "$name line 100:"; done
 kill "$controller"
 expect_exit 143
 wait
@@ -92,7 +62,7 @@ check_totals
 
 # The log's reader stalls, and comes back a while after the signal.
 mkfifo slow_log
-start slow_log
+start_on_pipes slow_log
 exec 5< slow_log
 flood
 sleep 1
@@ -104,7 +74,7 @@ wait
 check_totals
 
 # It never comes back.
-start slow_log
+start_on_pipes slow_log
 flood
 sleep 1
 signaled=$(date +%s)
