@@ -1,30 +1,22 @@
 #!/bin/sh
 # Ends the only feed while deliveries are still in their pipe, and starves the program of time. The
 # cases run side by side, each in its own folder.
-set -eu
-
-fail() { echo "$(basename "$PWD"): $1, but the log ends: $(tail -n 5 log)"; exit 1; }
+. "$(dirname "$0")/helpers.sh"
 
 # Leaves the program paused, with the feed open on 3 and the deliveries on 4.
-start() {
-  cat > plant.json <<END
-{"reserve_grams": 500, "period_seconds": 60, "capacity_grams": 100000000, "skids": [
-  {"name": "north", "band": {"floor": 37.5, "ceiling": 39}, "max_draw_grams": 900}
-]}
-END
+start_paused() {
+  write_plant north
   mkfifo north.csv dockets
-  timeout -s KILL 60 sh -c 'echo $$ > pid; exec "$@"' sh \
-    "$PROGRAM" plant.json north.csv --tank 400 --no-times --deliveries dockets > log 2> err &
-  controller=$!
-  trap 'kill -s KILL "$(cat pid)"' EXIT
+  start log plant.json north.csv --tank 400 --no-times --deliveries dockets
   exec 3> north.csv 4> dockets
-  echo flow,methane,carbon_dioxide,nitrogen,oxygen >&3
-  program=$(cat pid)
-  kill -s STOP "$program"
+  echo "$header" >&3
+  pause
 }
 
 # Lets the program run for only a moment at a time, with $1 seconds between, and then to its end.
+# It signals directly, since pause and resume take a moment themselves.
 starve() {
+  program=$(cat pid)
   for _ in $(seq 20); do
     kill -s CONT "$program" 2> /dev/null || break
     sleep 0.0002
@@ -32,9 +24,7 @@ starve() {
     sleep "$1"
   done
   kill -s CONT "$program" 2> /dev/null || true
-  code=0
-  wait "$controller" || code=$?
-  trap - EXIT
+  wait_for_exit
 }
 
 # Checks that deliveries 1 to $1, of 1 g each, were accepted in order and counted.
@@ -45,12 +35,12 @@ expect_accepted() {
 }
 
 burst() {
-  start
+  start_paused
   seq -f %g,1 9000 >&4
   exec 4>&- 3>&-
   starve 0.15
   expect_accepted 9000
-  [ "$code" = 0 ] || fail "expected exit code 0, and not $code"
+  expect_exit 0
 }
 
 # Only Linux can enlarge a pipe. Elsewhere a case that needs it sends no whole line.
@@ -59,7 +49,7 @@ enlarge() { perl -e 'fcntl(STDOUT, 1031, 0 + shift) or exit 1' "$1" >&4 2> /dev/
 # However much of a pipe is filled, and whatever its writer does next, every whole line is answered.
 backlog() {
   kilobytes=$1 quarters=$2 writer=$3
-  start
+  start_paused
   count=$((kilobytes * 16 * quarters))
   if [ "$kilobytes" -gt 64 ] && ! enlarge $((kilobytes * 1024)); then count=0; fi
   case $writer in *_mid_line) count=$((count > 0 ? count - 1 : 0)) ;; esac
@@ -73,12 +63,12 @@ backlog() {
   # Part of a line is refused only if its writer has gone.
   if [ "$writer" = leaves_mid_line ]; then expected=1; else expected=0; fi
   [ "$(grep -c '^deliveries' log)" = $((count + expected)) ] || fail "expected no other answer"
-  [ "$code" = "$expected" ] || fail "expected exit code $expected, and not $code"
+  expect_exit "$expected"
 }
 
 # A writer that goes on for ever hides nothing that was sent before it, and the run still ends.
 endless() {
-  start
+  start_paused
   enlarge $(($1 * 1024)) || true
   seq -f %g,1 5000 >&4
   case $2 in
@@ -89,14 +79,7 @@ endless() {
   starve 0.15
   wait
   expect_accepted 5000
-  [ "$code" = 0 ] || fail "expected exit code 0, and not $code"
-}
-
-cases=
-run_case() {
-  mkdir "$*"
-  (cd "$*"; "$@") &
-  cases="$cases $!"
+  expect_exit 0
 }
 
 for try in 1 2 3 4; do run_case burst "$try"; done
@@ -109,6 +92,4 @@ for kilobytes in 64 1024; do
   for writer in flood trickle; do run_case endless "$kilobytes" "$writer"; done
 done
 
-status=0
-for each in $cases; do wait "$each" || status=1; done
-exit "$status"
+wait_for_cases

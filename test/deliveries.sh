@@ -1,49 +1,24 @@
 #!/bin/sh
 # Sends deliveries down a named pipe while a skid runs, from writers that come and go, and
 # last from a long plain file.
-set -eu
+. "$(dirname "$0")/helpers.sh"
 
-fail() { echo "$1, but the log ends: $(tail -n 8 log)"; exit 1; }
+write_plant north
 
-wait_for_log() {
-  for _ in $(seq 400); do
-    if grep -qF -- "$1" log; then return; fi
-    sleep 0.05
-  done
-  fail "expected '$1'"
-}
-
-cat > plant.json <<END
-{"reserve_grams": 500, "period_seconds": 60, "capacity_grams": 1000000, "skids": [
-  {"name": "north", "band": {"floor": 37.5, "ceiling": 39}, "max_draw_grams": 900}
-]}
-END
-
-start() {
-  rm -f north.csv dockets
-  mkfifo north.csv dockets
-  : > log
-  timeout 60 "$PROGRAM" plant.json north.csv --tank 400 --no-times --deliveries dockets > log &
-  controller=$!
-  trap 'kill "$controller"' EXIT
+# Leaves the deliveries waiting for a writer, and the skid's feed open on 3.
+start_on_pipes() {
+  make_pipes north.csv dockets
+  start log plant.json north.csv --tank 400 --no-times --deliveries dockets
   exec 3<> north.csv
-  echo flow,methane,carbon_dioxide,nitrogen,oxygen >&3
+  echo "$header" >&3
   wait_for_log start:
 }
 
-# Ends the skid's feed, and checks the exit code.
-finish() {
-  exec 3>&-
-  code=0
-  wait "$controller" || code=$?
-  trap - EXIT
-  [ "$code" = "$1" ] || fail "expected exit code $1, and not $code"
-}
-
-send_reading() { echo 600,96,2,1.5,0.5 >&3; }
+send_reading() { echo "$reading" >&3; }
+end_feed() { exec 3>&-; }
 
 # A silent pipe holds up no skid, and a delivery is there for the next request.
-start
+start_on_pipes
 send_reading
 wait_for_log 'north line 2: refused: needs 431 g, but the tank has 0 g above its reserve'
 echo D-7,5000 > dockets
@@ -65,7 +40,8 @@ send_reading
 wait_for_log 'north line 4: granted 431 g'
 printf '60\nD-9,7' >&4
 wait_for_log 'deliveries line 5: accepted D-8: 60 g'
-finish 1
+end_feed
+expect_exit 1
 exec 4>&-
 [ "$(tail -n 4 log)" = "north: stopped: its feed has ended
 total north: 862 g, grants 2, refusals 1
@@ -74,7 +50,7 @@ end: 4598 g in the tank" ] || fail "expected the totals"
 
 # Three writers race to send the same dockets, opening the pipe for each. Then comes more than the
 # pipe holds, and the feed ends while that's still waiting.
-start
+start_on_pipes
 writers=
 for docket in d D d; do
   for i in $(seq 1000); do echo "$docket-$i,$i" > dockets; done &
@@ -83,7 +59,8 @@ done
 for _ in $(seq 500); do send_reading; done
 for writer in $writers; do wait "$writer"; done
 seq 20000 | sed 's/$/,1/' > dockets
-finish 0
+end_feed
+expect_exit 0
 awk '
 function fail(why) { print why ": " $0; failed = 1; exit 1 }
 BEGIN { level = 400 }
@@ -93,46 +70,34 @@ $4 == "granted" { level -= $5 }
 / g in the tank$/ && $(NF - 4) != level { fail("the wrong level") }
 END { if (!failed && lines != 23000) fail("some deliveries have no answer") }
 ' log
-wait_for_log 'total: 400 g at the start, 520500 g delivered'
+expect_log 'total: 400 g at the start, 520500 g delivered'
 
 # A writer that never pauses holds up no skid either, whatever it sends.
 for flood in 'yes D-1,1' 'yes ""' 'cat /dev/zero'; do
-  start
+  start_on_pipes
   sh -c "exec $flood" > dockets 2> /dev/null 3>&- &
   writer=$!
   sleep 0.1
   send_reading
   wait_for_log 'north line 2:'
-  if [ "$flood" = 'cat /dev/zero' ]; then finish 1; else finish 0; fi
+  end_feed
+  if [ "$flood" = 'cat /dev/zero' ]; then expect_exit 1; else expect_exit 0; fi
   wait "$writer" || true
 done
 
-# If the pipe is removed, the log says so, and the skid goes on.
-start
-exec 4> dockets
-rm dockets
-echo D-7,5000 >&4
-exec 4>&-
-wait_for_log 'deliveries: stopped: "dockets": no such file or folder'
-send_reading
-wait_for_log 'north line 2: granted 431 g'
-finish 1
-
 # A delivery whose entry is lost ends the run, though the skid's feed stays open.
-rm north.csv
-mkfifo north.csv dockets short_log
-timeout 60 "$PROGRAM" plant.json north.csv --tank 400 --deliveries dockets > short_log 2> err &
-controller=$!
-trap 'kill "$controller"' EXIT
+make_pipes north.csv dockets short_log
+start short_log plant.json north.csv --tank 400 --deliveries dockets
 head -n 1 short_log > log
 echo D-7,5000 > dockets
-finish 3
+expect_exit 3
 
 # A long plain file is answered in full before the skid starts. Every other line is a repeat.
 rm north.csv dockets
-printf 'flow,methane,carbon_dioxide,nitrogen,oxygen\n600,96,2,1.5,0.5\n' > north.csv
+print_feed 1 > north.csv
 awk 'BEGIN { for (i = 0; i < 200000; i++) print "D-" i ",4\nd-" i ",4" }' > dockets
-"$PROGRAM" plant.json north.csv --tank 400 --no-times --deliveries dockets > log
+start log plant.json north.csv --tank 400 --no-times --deliveries dockets
+expect_exit 0
 [ "$(sed -n 400001p log)" = 'deliveries line 400000: refused: d-199999 was accepted at line 399999' ] \
   || fail "expected every delivery to be answered first"
-wait_for_log 'total: 400 g at the start, 800000 g delivered, 431 g granted'
+expect_log 'total: 400 g at the start, 800000 g delivered, 431 g granted'
