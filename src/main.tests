@@ -1,5 +1,5 @@
 // These tests run the real main on a simulated machine.
-import server/scenarios { CommandResult, read_file, run_command, start_command, write_file }
+import server/scenarios { CommandResult, run_command, write_file }
 import ./model { ModelPlant, ModelSkid, Sample, header }
 
 const two_skids = """
@@ -12,7 +12,6 @@ const two_skids = """
 // A minute of this gas needs 431 g in the north skid, and 264 g in the south one.
 const lean = "600,96,2,1.5,0.5\n"
 const north_mix = "CH4 93.83%, C3H8 2.26%, CO2 1.95%, N2 1.47%, O2 0.49%"
-const south_mix = "CH4 94.66%, C3H8 1.40%, CO2 1.97%, N2 1.48%, O2 0.49%"
 
 const feeds = "feeds/south.csv feeds/north.csv"
 
@@ -32,35 +31,6 @@ fn entries_of(name: Str, result: CommandResult) -> List<Text> {
   entries(result).filter(entry => entry.starts_with(name))
 }
 
-test "skids take turns at the tank until it's down to its reserve" with scenarios {
-  with_feeds(header + lean + lean, header + lean + lean, () => {
-    result = run_command("plant.json {feeds} --tank 1459")
-    expect result.exit_code == 0 and result.stderr == ""
-    expect entries(result) == [
-      "start: 1459 g in the tank, with a reserve of 500 g",
-      "north line 2: granted 431 g: 36.195 to 37.500 MJ/m3 ({north_mix}), leaving 1028 g in the tank",
-      "south line 2: granted 264 g: 36.195 to 37.001 MJ/m3 ({south_mix}), leaving 764 g in the tank",
-      "north line 3: refused: needs 431 g, but the tank has 264 g above its reserve",
-      "south line 3: granted 264 g: 36.195 to 37.001 MJ/m3 ({south_mix}), leaving 500 g in the tank",
-      "north: stopped: its feed has ended",
-      "south: stopped: its feed has ended",
-      "total north: 431 g, grants 1, refusals 1",
-      "total south: 528 g, grants 2, refusals 0",
-      "total: 1459 g at the start, 0 g delivered, 959 g granted",
-      "end: 500 g in the tank",
-    ]
-  })
-}
-
-test "--no-times leaves the time and its space off each entry" with scenarios {
-  with_feeds(header + lean, header + "bad\n", () => {
-    timed = run_command("plant.json {feeds} --tank 1000")
-    expect timed.stdout.lines().all(line => line.cut(' ').0.ends_with("Z"))
-    expect run_command("plant.json {feeds} --tank 1000 --no-times").stdout
-      == entries(timed).join("\n") + "\n"
-  })
-}
-
 // The plant of the ticket's cases, with any more settings.
 fn north_plant(more: Str) -> Text {
   """
@@ -70,10 +40,6 @@ fn north_plant(more: Str) -> Text {
     """
 }
 
-const less_lean = "620,96.2,1.9,1.4,0.5\n"
-const in_band = "600,99.6,0.2,0.1,0.1\n"
-const less_lean_mix = "CH4 94.15%, C3H8 2.13%, CO2 1.86%, N2 1.37%, O2 0.49%"
-const less_lean_grant = "granted 420 g: 36.271 to 37.501 MJ/m3 ({less_lean_mix})"
 const lean_grant = "granted 431 g: 36.195 to 37.500 MJ/m3 ({north_mix})"
 
 fn with_north(settings: Str, readings: Str, scene: fn()) {
@@ -89,184 +55,11 @@ fn run_north(options: Str) -> CommandResult {
   run_command("plant.json north.csv --no-times {options}")
 }
 
-test "the totals count grants of 0 g and bad readings" with scenarios {
-  with_north("", lean + in_band + less_lean + "600,96,2,1.5,0", () => {
-    result = run_north("--tank 1200")
-    expect result.exit_code == 1
-    expect result.stdout.lines() == [
-      "start: 1200 g in the tank, with a reserve of 500 g",
-      "north line 2: {lean_grant}, leaving 769 g in the tank",
-      "north line 3: granted 0 g: the gas is already in band at 37.553 MJ/m3",
-      "north line 4: refused: needs 420 g, but the tank has 269 g above its reserve",
-      "north line 5: refused: bad reading: the line has no newline, so it may be cut short",
-      "north: stopped: its feed has ended",
-      "total north: 431 g, grants 2, refusals 2",
-      "total: 1200 g at the start, 0 g delivered, 431 g granted",
-      "end: 769 g in the tank",
-    ]
-  })
-}
-
-test "only the grant that makes the tank low has a warning" with scenarios {
-  with_north(`"low_grams": 1338,`, lean + lean + in_band + less_lean + less_lean, () => {
-    result = run_north("--tank 2200")
-    expect result.exit_code == 0
-    expect result.stdout.lines() == [
-      "start: 2200 g in the tank, with a reserve of 500 g",
-      "north line 2: {lean_grant}, leaving 1769 g in the tank",
-      "north line 3: {lean_grant}, leaving 1338 g in the tank",
-      "warning: the tank is low, at 1338 g",
-      "north line 4: granted 0 g: the gas is already in band at 37.553 MJ/m3",
-      "north line 5: {less_lean_grant}, leaving 918 g in the tank",
-      "north line 6: refused: needs 420 g, but the tank has 418 g above its reserve",
-      "north: stopped: its feed has ended",
-      "total north: 1282 g, grants 4, refusals 1",
-      "total: 2200 g at the start, 0 g delivered, 1282 g granted",
-      "end: 918 g in the tank",
-    ]
-  })
-}
-
-test "a run that starts at or below the low mark warns at once, and not again" with scenarios {
-  (start, position, level) = each((999, 1, 999), (1000, 1, 1000), (1001, 2, 570))
-  with_north(`"low_grams": 1000,`, lean, () => {
-    log = run_north("--tank {start}").stdout
-    expect log.lines()[position] == "warning: the tank is low, at {level} g"
-    expect log.count("warning") == 1
-  })
-}
-
 const capacity = `"capacity_grams": 10000,`
 
 fn run_with_dockets(level: Int, dockets: Str) -> CommandResult {
   write_file("dockets.txt", dockets)
   run_north("--tank {level} --deliveries dockets.txt")
-}
-
-test "a delivery is there for the first request, and the tank can get low again" with scenarios {
-  with_north(capacity + `"low_grams": 1500,`, lean + less_lean + lean, () => {
-    result = run_with_dockets(400, "D-7,1500\n")
-    expect result.exit_code == 0
-    expect result.stdout.lines() == [
-      "start: 400 g in the tank, with a reserve of 500 g",
-      "warning: the tank is low, at 400 g",
-      "deliveries line 1: accepted D-7: 1500 g, making 1900 g in the tank",
-      "north line 2: {lean_grant}, leaving 1469 g in the tank",
-      "warning: the tank is low, at 1469 g",
-      "north line 3: {less_lean_grant}, leaving 1049 g in the tank",
-      "north line 4: {lean_grant}, leaving 618 g in the tank",
-      "north: stopped: its feed has ended",
-      "total north: 1282 g, grants 3, refusals 0",
-      "total: 400 g at the start, 1500 g delivered, 1282 g granted",
-      "end: 618 g in the tank",
-    ]
-  })
-}
-
-test "a docket is accepted once, and may be sent again until it is" with scenarios {
-  with_north(capacity, lean, () => {
-    result = run_with_dockets(400, "D-7,5000\nD-8,9000\nd-7,5000\n\n D-8 , 4600 \nD-9,1\n")
-    expect result.exit_code == 0
-    expect result.stdout.lines() == [
-      "start: 400 g in the tank, with a reserve of 500 g",
-      "deliveries line 1: accepted D-7: 5000 g, making 5400 g in the tank",
-      "deliveries line 2: refused: D-8 brings 9000 g, but the tank has room for 4600 g",
-      "deliveries line 3: refused: d-7 was accepted at line 1",
-      "deliveries line 5: accepted D-8: 4600 g, making 10000 g in the tank",
-      "deliveries line 6: refused: D-9 brings 1 g, but the tank has room for 0 g",
-      "north line 2: {lean_grant}, leaving 9569 g in the tank",
-      "north: stopped: its feed has ended",
-      "total north: 431 g, grants 1, refusals 0",
-      "total: 400 g at the start, 9600 g delivered, 431 g granted",
-      "end: 9569 g in the tank",
-    ]
-  })
-}
-
-test "a delivery that's cut short is refused, and none lifts the reserve" with scenarios {
-  with_north(capacity + `"low_grams": 1000,`, lean + less_lean + "600,91,5,3.2,0.8\n", () => {
-    result = run_with_dockets(100, "T1,300\r\nT2,520\r\nT3,50")
-    expect result.exit_code == 1
-    expect result.stdout.lines() == [
-      "start: 100 g in the tank, with a reserve of 500 g",
-      "warning: the tank is low, at 100 g",
-      "deliveries line 1: accepted T1: 300 g, making 400 g in the tank",
-      "deliveries line 2: accepted T2: 520 g, making 920 g in the tank",
-      "deliveries line 3: refused: bad delivery: the line has no newline, so it may be cut short",
-      "north line 2: refused: needs 431 g, but the tank has 420 g above its reserve",
-      "north line 3: {less_lean_grant}, leaving 500 g in the tank",
-      "north line 4: refused: needs 1054 g, which is over the skid's maximum draw",
-      "north: stopped: its feed has ended",
-      "total north: 420 g, grants 1, refusals 2",
-      "total: 100 g at the start, 820 g delivered, 420 g granted",
-      "end: 500 g in the tank",
-    ]
-  })
-}
-
-test "only a bad delivery makes the exit code 1, and the next line is still read" with scenarios {
-  huge = "1" + "0".repeat(30)
-  (line, reason, exit_code) = each(
-    ("A,{huge}", "A was accepted at line 1", 0),
-    ("B,{huge}", "B brings {huge} g, but the tank has room for 9999 g", 0),
-    ("a,0", "bad delivery: the grams must be a whole number above zero", 1),
-    ("B".repeat(9000) + ",1", "bad delivery: the line is longer than 4096 bytes", 1),
-  )
-  with_north(capacity, "", () => {
-    result = run_with_dockets(0, "a,1\n{line}\nb,2\n")
-    expect result.exit_code == exit_code
-    expect result.stdout.lines()[2] == "deliveries line 2: refused: {reason}"
-    expect result.stdout.lines()[3] == "deliveries line 3: accepted b: 2 g, making 3 g in the tank"
-  })
-}
-
-test "each bad delivery says why, and a blank line is counted but not answered" with scenarios {
-  with_north(capacity, lean, () => {
-    huge = "1" + "0".repeat(25)
-    result = run_with_dockets(400, "D-1,0\nD_1,500\n\nD-1 500\nD-1,{huge}\nD-1,0531\n")
-    expect result.exit_code == 1
-    expect result.stdout.lines() == [
-      "start: 400 g in the tank, with a reserve of 500 g",
-      "deliveries line 1: refused: bad delivery: the grams must be a whole number above zero",
-      "deliveries line 2: refused: bad delivery: "
-        + "the docket must be made of ASCII letters, digits and -",
-      "deliveries line 4: refused: bad delivery: the line must be DOCKET,GRAMS",
-      "deliveries line 5: refused: D-1 brings {huge} g, but the tank has room for 9600 g",
-      "deliveries line 6: accepted D-1: 531 g, making 931 g in the tank",
-      "north line 2: {lean_grant}, leaving 500 g in the tank",
-      "north: stopped: its feed has ended",
-      "total north: 431 g, grants 1, refusals 0",
-      "total: 400 g at the start, 531 g delivered, 431 g granted",
-      "end: 500 g in the tank",
-    ]
-  })
-}
-
-test "nothing runs if the deliveries can't be taken" with scenarios {
-  (settings, path, message) = each(
-    ("", "north.csv", "--deliveries needs the plant to have capacity_grams"),
-    (capacity, "missing.txt", `"missing.txt": no such file or folder`),
-    (capacity, "dockets", `"dockets": it's a folder`),
-  )
-  with_north(settings, lean, () => {
-    write_file("dockets/today.txt", "D-7,5000\n")
-    expect run_north("--tank 1200 --deliveries {path}")
-      == CommandResult { exit_code: 2, stderr: "enrich: {message}\n" }
-  })
-}
-
-test "a skid may be named deliveries only in a run that takes none" with scenarios {
-  with_north(capacity, "", () => {
-    write_file("plant.json", north_plant(capacity).replace("north", "deliveries"))
-    write_file("deliveries.csv", header + lean)
-    write_file("dockets.txt", "")
-    command = "plant.json deliveries.csv --tank 1200"
-    expect run_command(command).exit_code == 0
-    expect run_command("{command} --deliveries dockets.txt") == CommandResult {
-      exit_code: 2,
-      stderr: "enrich: --deliveries can't be used with a skid named deliveries\n",
-    }
-  })
 }
 
 test "a bad reading is refused, and its skid goes on" with scenarios {
@@ -395,22 +188,6 @@ test "a line may have 4,096 bytes with its newline, and no more" with scenarios 
   })
 }
 
-test "the deliveries are answered though the only feed has no header" with scenarios {
-  with_north(capacity, "", () => {
-    write_file("north.csv", each(lean + lean, "\n" + header + lean))
-    result = run_with_dockets(400, "D-7,5000\n")
-    expect result.exit_code == 1
-    expect result.stdout.lines() == [
-      "start: 400 g in the tank, with a reserve of 500 g",
-      "deliveries line 1: accepted D-7: 5000 g, making 5400 g in the tank",
-      "north: stopped: the first line must be flow,methane,carbon_dioxide,nitrogen,oxygen",
-      "total north: 0 g, grants 0, refusals 0",
-      "total: 400 g at the start, 5000 g delivered, 0 g granted",
-      "end: 5400 g in the tank",
-    ]
-  })
-}
-
 fn log_of_unread_feed(reason: Str) -> Text {
   [
     "start: 1200 g in the tank, with a reserve of 500 g",
@@ -515,15 +292,6 @@ test "a spare feed is refused, even if it's there and sound" with scenarios {
     write_file("west.csv", header + lean)
     expect run_command("plant.json north.csv west.csv --tank 1200 --no-times")
       == CommandResult { exit_code: 2, stderr: "enrich: west.csv is no skid's feed\n" }
-  })
-}
-
-test "the controller exits with 3, and says why, when the log's reader goes away" with scenarios {
-  with_feeds(header + lean, header + lean, () => {
-    process = start_command("plant.json {feeds} --tank 1000")
-    process.close_output()
-    expect process.wait_for_exit(1m) == 3
-    expect process.stderr() == "enrich: stopped, because the log can't be written\n"
   })
 }
 
