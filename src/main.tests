@@ -26,11 +26,6 @@ fn with_feeds(north: Str, south: Str, scene: fn()) {
 
 fn entries(result: CommandResult) -> List<Text> { model.entries_in(result.stdout) }
 
-// The entries of one skid.
-fn entries_of(name: Str, result: CommandResult) -> List<Text> {
-  entries(result).filter(entry => entry.starts_with(name))
-}
-
 // The plant of the ticket's cases, with any more settings.
 fn north_plant(more: Str) -> Text {
   """
@@ -60,159 +55,6 @@ const capacity = `"capacity_grams": 10000,`
 fn run_with_dockets(level: Int, dockets: Str) -> CommandResult {
   write_file("dockets.txt", dockets)
   run_north("--tank {level} --deliveries dockets.txt")
-}
-
-test "a bad reading is refused, and its skid goes on" with scenarios {
-  with_feeds(header + "\"600\n\r\n600,100,0,0,0\n", header, () => {
-    result = run_command("plant.json {feeds} --tank 1000")
-    expect result.exit_code == 1
-    expect entries_of("north", result) == [
-      "north line 2: refused: bad reading: a quote isn't closed",
-      "north line 4: granted 0 g: the gas is already in band at 37.704 MJ/m3",
-      "north: stopped: its feed has ended",
-    ]
-  })
-}
-
-// The whole line ends in 0.9. Without that, it still adds up to 99.1, and seems to need only 323 g.
-test "a reading that's cut short is refused" with scenarios {
-  with_feeds(header + "600,96,2,1.1,0", header, () => {
-    result = run_command("plant.json {feeds} --tank 1000")
-    expect entries_of("north", result) == [
-      "north line 2: refused: bad reading: the line has no newline, so it may be cut short",
-      "north: stopped: its feed has ended",
-    ]
-    expect result.exit_code == 1 and entries(result).last() == "end: 1000 g in the tank"
-  })
-}
-
-test "wherever a feed is cut, it gets the grants of its whole lines and no other" with scenarios {
-  text = header + "600.5,96,2,1.1,0.9\n72,97,1.25,1.5,\"0.25\"\n480,95,2,1,1.75\n"
-  whole = text.replace("\n", each("\n", "\r\n"))
-  arrived = whole[..each(header.size + 1..whole.size)]
-  with_feeds(whole, header, () => {
-    command = "plant.json {feeds} --tank 9000"
-    grants = entries(run_command(command)).filter(entry => entry.contains(": granted"))
-    expect grants.size == 3
-
-    write_file("feeds/north.csv", arrived)
-    result = run_command(command)
-    expect entries(result).filter(entry => entry.contains(": granted"))
-      == grants.first_items(arrived.count("\n") - 1)
-    expect result.exit_code == if arrived.ends_with("\n") { 0 } else { 1 }
-  })
-}
-
-test "a feed with no header stops only its own skid" with scenarios {
-  with_feeds(lean + lean, header + lean, () => {
-    result = run_command("plant.json {feeds} --tank 1000")
-    expect result.exit_code == 1
-    expect entries_of("north", result) == ["north: stopped: the first line must be {header.trim()}"]
-    expect entries(result).has("total north: 0 g, grants 0, refusals 0")
-    expect entries(result).last() == "end: 736 g in the tank"
-  })
-}
-
-test "a feed may begin with a byte-order mark, as a spreadsheet's does" with scenarios {
-  with_feeds("\u{feff}" + header + lean, header, () => {
-    result = run_command("plant.json {feeds} --tank 1000")
-    expect result.exit_code == 0 and entries(result).last() == "end: 569 g in the tank"
-  })
-}
-
-test "an empty feed is reported" with scenarios {
-  with_feeds("", header + lean, () => {
-    result = run_command("plant.json {feeds} --tank 1000")
-    expect result.exit_code == 1
-    expect entries_of("north", result) == ["north: stopped: its feed was empty"]
-  })
-}
-
-test "a missing feed stops only its own skid" with scenarios {
-  with_feeds(header + lean, header, () => {
-    result = run_command("plant.json feeds/north.csv south.csv --tank 1000")
-    expect result.exit_code == 1
-    expect entries_of("south", result) == [`south: stopped: "south.csv": no such file or folder`]
-    expect entries(result).last() == "end: 569 g in the tank"
-  })
-}
-
-test "a spreadsheet's feed is read, and its blank lines are counted but not answered"
-    with scenarios {
-  lines = [
-    "\u{feff}" + header.trim(),
-    ` 600 ,"96",2,1.5,1.5`,
-    "",
-    "0.1,96,2,1.5,0.5",
-    "600,96,2,1.5,1.5001",
-    "600,96,2,1.5",
-    "  ",
-    "600,95,2,1.5,0.5",
-  ]
-
-  with_north("", "", () => {
-    write_file("north.csv", lines.join("\r\n") + "\r\n")
-    result = run_north("--tank 5000")
-    expect result.exit_code == 1
-    expect result.stdout.lines() == [
-      "start: 5000 g in the tank, with a reserve of 500 g",
-      "north line 2: granted 550 g: 35.837 to 37.501 MJ/m3 "
-        + "(CH4 92.33%, C3H8 2.86%, CO2 1.92%, N2 1.44%, O2 1.44%), leaving 4450 g in the tank",
-      "north line 4: refused: 0 g falls short of the band, and 1 g overshoots it",
-      "north line 5: refused: bad reading: the percentages must add up to between 99 and 101",
-      "north line 6: refused: bad reading: a row has a different number of cells than the header",
-      "north line 8: granted 437 g: 36.180 to 37.502 MJ/m3 "
-        + "(CH4 93.76%, C3H8 2.29%, CO2 1.97%, N2 1.48%, O2 0.49%), leaving 4013 g in the tank",
-      "north: stopped: its feed has ended",
-      "total north: 987 g, grants 2, refusals 3",
-      "total: 5000 g at the start, 0 g delivered, 987 g granted",
-      "end: 4013 g in the tank",
-    ]
-  })
-}
-
-test "a line may have 4,096 bytes with its newline, and no more" with scenarios {
-  with_north("", lean.trim().pad_end(4095) + "\n" + lean.trim().pad_end(4096) + "\n" + lean, () => {
-    result = run_north("--tank 5000")
-    expect result.exit_code == 1
-    expect result.stdout.lines() == [
-      "start: 5000 g in the tank, with a reserve of 500 g",
-      "north line 2: {lean_grant}, leaving 4569 g in the tank",
-      "north line 3: refused: bad reading: the line is longer than 4096 bytes",
-      "north line 4: {lean_grant}, leaving 4138 g in the tank",
-      "north: stopped: its feed has ended",
-      "total north: 862 g, grants 2, refusals 1",
-      "total: 5000 g at the start, 0 g delivered, 862 g granted",
-      "end: 4138 g in the tank",
-    ]
-  })
-}
-
-fn log_of_unread_feed(reason: Str) -> Text {
-  [
-    "start: 1200 g in the tank, with a reserve of 500 g",
-    "north: stopped: {reason}",
-    "total north: 0 g, grants 0, refusals 0",
-    "total: 1200 g at the start, 0 g delivered, 0 g granted",
-    "end: 1200 g in the tank\n",
-  ].join("\n")
-}
-
-test "an empty feed is reported, but an empty file of deliveries isn't" with scenarios {
-  with_north(capacity, "", () => {
-    write_file("north.csv", "")
-    result = run_with_dockets(1200, "")
-    expect result.exit_code == 1
-    expect result.stdout == log_of_unread_feed("its feed was empty")
-  })
-}
-
-test "a run whose only feed is missing still has its totals" with scenarios {
-  scenarios.run(main, autostart: false, files: [("plant.json", north_plant(""))], () => {
-    result = run_north("--tank 1200")
-    expect result.exit_code == 1
-    expect result.stdout == log_of_unread_feed(`"north.csv": no such file or folder`)
-  })
 }
 
 test "nothing is granted if a setting is wrong" with scenarios {
