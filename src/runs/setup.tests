@@ -1,4 +1,5 @@
-// The tests in this folder run the real main on a simulated machine. This sets that machine up.
+// main.tests and the tests in this folder run the real main on a simulated machine. This sets it
+// up.
 import server/scenarios { CommandResult, run_command }
 import ../main
 import ../model { header }
