@@ -1,8 +1,8 @@
-// main.tests and the tests in this folder run the real main on a simulated machine. This sets it
-// up.
+// Plants and readings for main.tests and this folder, whose tests are whole runs on a fake disk.
 import server/scenarios { CommandResult, run_command }
 import ../main
 import ../model { header }
+import ../plant { Plant }
 
 // A minute of this gas needs 431 g in the north skid, and 264 g in the south one.
 pub const lean = "600,96,2,1.5,0.5\n"
@@ -77,4 +77,10 @@ pub fn Setup.run(self, tank: Int) -> CommandResult {
   })
 
   result
+}
+
+// Settings for a test that calls the controller directly. Each skid has north's band and maximum.
+pub fn like_skids(names: [Str]) -> Plant {
+  skids = names.map(name => SkidSetup { name, feed: none })
+  plant.parse(Setup { capacity_grams: 100_000_000, skids }.json())
 }
