@@ -57,23 +57,36 @@ fn run_meddled(readings: Str, dockets: Str, meddler: Meddler) -> Bool {
   }
 }
 
+// A file of one block has all been read by the time of the overwrite. A longer one stops at the
+// line that spans its first two blocks. The blank lines make that line's flow old and its gas new.
 test "a feed that's overwritten gets no grant for a reading that nobody wrote" {
-  contents = model.header + new_reading.repeat(2000)
+  (count, answered, reason) = each(
+    (2000, 2000, "its feed has ended"),
+    (4000, 3852, `"north.csv": it has changed since it was read`),
+  )
+  blanks = "\n".repeat(4)
+  contents = model.header + blanks + new_reading.repeat(count)
   meddler = Meddler { write: 600, change: :overwrite, path: "north.csv", contents }
-  _ = run_meddled(lean.repeat(2000), "", meddler)
-  for entry in Received.all().filter(entry => entry.starts_with("north line")) {
-    expect entry.contains(": granted 431 g") or entry.contains(": granted 358 g")
-  }
+  expect run_meddled(blanks + lean.repeat(count), "", meddler) == (answered == count)
+
+  answers = Received.all().filter(entry => entry.starts_with("north line"))
+  expect answers.all(entry => entry.contains(": granted 431 g")) and answers.size == answered
+  expect Received.all().has("north: stopped: {reason}")
 }
 
 test "deliveries that are overwritten don't give one's docket another's grams" {
-  numbers = List.filled_by(3000, i => (i + 1).zero_pad(5))
+  (count, answered) = each((3000, 3000), (6000, 5041))
+  numbers = List.filled_by(count, i => (i + 1).zero_pad(5))
   contents = numbers.map(number => "B-{number},2500\n").join("")
   meddler = Meddler { write: 1000, change: :overwrite, path: "dockets.txt", contents }
-  _ = run_meddled("", numbers.map(number => "A-{number},1000\n").join(""), meddler)
-  for entry in Received.all().filter(entry => entry.starts_with("deliveries line")) {
-    expect entry.contains(if entry.contains("accepted A-") { ": 1000 g" } else { ": 2500 g" })
-  }
+  is_sound = run_meddled("", numbers.map(number => "A-{number},1000\n").join(""), meddler)
+  expect is_sound == (answered == count)
+
+  answers = Received.all().filter(entry => entry.starts_with("deliveries line"))
+  for i, entry in answers { expect entry.contains("accepted A-{numbers[i]}: 1000 g") }
+  expect answers.size == answered
+  expect Received.all().has(`deliveries: stopped: "dockets.txt": it has changed since it was read`)
+    == not is_sound
 }
 
 // Lines are padded between their cells, so that a few of them make a file of 60 to 200 KB.
