@@ -4,7 +4,7 @@ import tasks
 import ./gas { Grams }
 import ./input { Input }
 import ./intake
-import ./logbook { Condition, Entry, Logbook, Turn, log }
+import ./logbook { Condition, Entry, Logbook, LogPermit, log }
 import ./low_mark
 import ./plant { Plant, Skid }
 import ./rota { Rota, Rounds }
@@ -23,7 +23,7 @@ pub fn run(
   has_times: Bool,
 ) -> Bool {
   with Tank = Contents(level, plant.reserve_grams, plant.capacity_grams),
-      Turn = Semaphore(1),
+      LogPermit = Semaphore(1),
       Logbook = Condition(has_times),
       Totals = Tallies() {
     run_plant(plant, feeds, deliveries)

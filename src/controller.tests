@@ -57,7 +57,7 @@ fn run_busy_plant() -> Bool {
 
   Fs.files["dockets.txt"] = model.dockets_of(busy_plant()).into_bytes()
   settings = plant.parse(model.settings_of(busy_plant()))
-  with Turn = Semaphore(1), Logbook = Condition(has_times: true) {
+  with LogPermit = Semaphore(1), Logbook = Condition(has_times: true) {
     run_plant(settings, ["north.csv", "south.csv", "west.csv"], intake.open("dockets.txt"))
   }
 }

@@ -13,6 +13,7 @@ import ./tank { Receipt, Tank }
 // Its entries begin with this, as a skid's do with its name.
 pub const name = "deliveries"
 
+// How far the deliveries have got, and what has gone wrong with them.
 unique type Intake {
   lines: Lines = Lines(),
   has_bad_line: Bool = false,
@@ -30,7 +31,7 @@ fn Progress.mark_ended(edit self) {
   skids_ended.wake_all()
 }
 
-shared port Skids = Progress { have_ended, mark_ended }
+shared port SkidProgress = Progress { have_ended, mark_ended }
 
 pub fn open(path: Path) -> Input {
   // A folder would open, and fail only once the run had begun.
@@ -50,12 +51,12 @@ pub fn run_with<E>(
       intake.answer_file(edit snapshot)
       run_skids()
     }
-    :pipe(pipe) => with Skids = Progress {} {
+    :pipe(pipe) => with SkidProgress = Progress {} {
       tasks.all(
         () => intake.answer_pipe(edit pipe),
         () => {
           is_sound = run_skids()
-          Skids.mark_ended()
+          SkidProgress.mark_ended()
           is_sound
         },
       ).1
@@ -77,7 +78,7 @@ fn Intake.answer_file(edit self, edit snapshot: Snapshot) {
 
 fn Intake.answer_pipe(edit self, edit pipe: Pipe) {
   // The skids' end interrupts only the wait for a line, so one that has been read gets its answer.
-  while not Skids.have_ended() and @problem is none and not tasks.is_canceled() {
+  while not SkidProgress.have_ended() and @problem is none and not tasks.is_canceled() {
     if tasks.cancel_on_wake(skids_ended, () => @await_line(edit pipe)) is some(next) {
       @answer(next)
     }
@@ -129,7 +130,7 @@ fn Intake.answer(edit self, next: NumberedLine) {
 
 // Logs the answer to one line, and returns whether it was a valid delivery.
 fn answer_line(number: Int, line: Line) -> Bool {
-  // A valid delivery is offered once, as it was written, and its entry is written in the same turn.
+  // A valid delivery is offered once, as it was written, and logged before the permit is released.
   claim semaphore.with_permit.calls.size == 1
   claim Tank.receive.calls.size <= 1
   claim if succeeds {
@@ -155,13 +156,13 @@ fn answer_line(number: Int, line: Line) -> Bool {
     }
   }
 
-  source = "{name} line {number}"
+  label = "{name} line {number}"
   load = delivery.parse(line) catch e {
-    log("{source}: refused: bad delivery: {e.reason}")
+    log("{label}: refused: bad delivery: {e.reason}")
     return false
   }
 
-  logbook.record(() => Entry { text: "{source}: {describe(load, Tank.receive(load, number))}" })
+  logbook.record(() => Entry { text: "{label}: {describe(load, Tank.receive(load, number))}" })
   true
 }
 

@@ -1,5 +1,5 @@
-// Splits a feed into lines as it arrives. Unlike io's `each_line`, this says whether a line ended,
-// and goes on after one that's too long.
+// Splits a feed or the deliveries into numbered lines as they arrive. Unlike io's `each_line`, this
+// says whether a line ended, and goes on after one that's too long.
 import io
 import streams
 
@@ -8,7 +8,7 @@ pub trait Source {
   next(edit self) -> List<u8>? fails io.Error
 }
 
-// This counts the line's ending. A reading needs only about 50 bytes.
+// This counts the line's ending. A reading or a delivery needs only about 50 bytes.
 pub const max_bytes = 4096
 
 pub type Line =

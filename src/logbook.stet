@@ -1,4 +1,4 @@
-// The log on standard output, which tasks take turns to write.
+// The log on standard output, which one task writes at a time.
 import io
 import semaphore { Semaphore }
 import tasks
@@ -7,7 +7,7 @@ import time
 pub data LogLost {}
 
 // There's one permit, and tasks get it in the order that they asked.
-pub shared port Turn = Semaphore
+pub shared port LogPermit = Semaphore
 
 pub type Condition { has_times: Bool, has_gap: Bool = false }
   claim every method {
@@ -37,11 +37,12 @@ pub data Entry { text: Text, warning: Text? = none }
 
 pub fn log(text: Str) { record(() => Entry { text }) }
 
-// Does `act` and logs the entry that it returns, all in one turn. A write waits for the log's
-// reader, and no other task acts meanwhile, so the entries are in the order of the acts. Once an
-// entry has been lost, or if the task is canceled before its turn, this fails without acting.
+// Does `act` and logs the entry that it returns, holding the permit throughout. A write waits for
+// the log's reader, and no other task acts meanwhile, so the entries are in the order of the acts.
+// Once an entry has been lost, or if the task is canceled before it has the permit, this fails
+// without acting.
 pub fn record(act: nonblocking fn() -> Entry) {
-  semaphore.with_permit(Turn, () => {
+  semaphore.with_permit(LogPermit, () => {
     if Logbook.is_lost() { fail LogLost {} }
     entry = act()
 

@@ -1,7 +1,7 @@
 import system { FakeStdout }
 
 test "once an entry is lost nothing more is done, even by a task that wasn't canceled"
-    with Stdout = FakeStdout.new(), Turn = Semaphore(1), Logbook = Condition(has_times: true) {
+    with Stdout = FakeStdout.new(), LogPermit = Semaphore(1), Logbook = Condition(has_times: true) {
   log("first")
   Stdout.write_unbuffered.answer_next(each(:failed(:full), :torn(1), :canceled))
   expect log("second") fails LogLost {}

@@ -57,9 +57,9 @@ claim before skid_task.run(skid, seconds, low, path) {
     }
 }
 
-// A request, a delivery or a write is made only in a turn, and only while no entry has been lost.
-// Turns share one permit, and `skid_task.answer_line` claims that a request and its entry are in
-// the same turn.
+// A request, a delivery or a write is made only with the log's one permit, and only while no entry
+// has been lost. Each `answer_line` claims that it takes the permit once, for the act and its
+// entry.
 claim before Semaphore.new(permits) { permits == 1 and not Semaphore.new called }
 
 claim before enrich(_, _) inside semaphore.with_permit {
@@ -74,17 +74,19 @@ claim before io.write_stdout(_) inside semaphore.with_permit {
   last logbook.Condition.is_lost returned false
 }
 
-// All the skids share one record of whether an entry was lost.
+// The skids and the deliveries share one record of whether an entry was lost.
 claim before logbook.Condition.new(_) { not logbook.Condition.new called }
 
 claim never uses Stdout except [logbook.write, cli.read, cli.report]
 
-// However long a feed's line is, no skid asks to hold more than a little of it.
+// However long a line of a feed or of the deliveries is, the program waits for only a little of it.
+// `Pipe.take_backlog` is outside this bound, since it takes all that's in the pipe.
 claim before Lines.fill(_, _, bytes) { bytes <= 4096 }
 claim before Pipe.next(_) inside Lines.fill { true }
 claim before Snapshot.next(_) inside Lines.fill { true }
 claim before io.File.read_at(_, _, block) { block.size <= 65_536 }
 
+// Nothing reads in any other way, and only the plant is read whole.
 claim never uses files.read except [
   io.read,
   io.stat,
@@ -179,8 +181,8 @@ const grace = 8s
 
 fn main() -> u8 {
   options = cli.read<Options>("enrich", reject_repeats: true) catch e { return cli.report(e) }
-  source = io.read(options.plant.path()) catch e { return report(2, "{e}") }
-  settings = plant.parse(source) catch e { return report(2, "{options.plant.text()}: {e}") }
+  plant_json = io.read(options.plant.path()) catch e { return report(2, "{e}") }
+  settings = plant.parse(plant_json) catch e { return report(2, "{options.plant.text()}: {e}") }
   if settings.capacity_grams is some(capacity) and options.tank > capacity {
     return report(2, "--tank {options.tank} is over the capacity of {capacity} g")
   }
@@ -201,6 +203,6 @@ fn main() -> u8 {
     return 0
   }
 
-  lines = if options.deliveries is none { "readings" } else { "readings or deliveries" }
-  if is_sound { 0 } else { report(1, "some {lines} couldn't be used, as the log says") }
+  inputs = if options.deliveries is none { "readings" } else { "readings or deliveries" }
+  if is_sound { 0 } else { report(1, "some {inputs} couldn't be used, as the log says") }
 }

@@ -196,8 +196,8 @@ fn audit_warnings(log: [Text], plant: ModelPlant) {
   expect log == expected
 }
 
-// Replays the entries that answer lines. Each has to answer the next line of its source, word for
-// word, as the tank then stood. Returns the level that they leave.
+// Replays the entries that answer lines. Each has to answer the next line of its feed or of the
+// deliveries, word for word, as the tank then stood. Returns the level that they leave.
 pub fn audit_answers(log: [Text], plant: ModelPlant) -> Int {
   var level = plant.level, answered = plant.skids.map(_ => 0), taken = List<Int>()
   for entry in log.filter(entry => entry.contains(" line ")) {

@@ -35,8 +35,8 @@ data WrittenMargins { skids: List<WrittenMargin> }
 WrittenMargins is Json
 
 // No unknown setting is skipped, so a misspelled one can't be lost.
-pub fn parse(source: [u8]) -> Plant {
-  settings = json.decode_strict<Plant>(source)
-  _ = json.decode<WrittenMargins>(source)
+pub fn parse(plant_json: [u8]) -> Plant {
+  settings = json.decode_strict<Plant>(plant_json)
+  _ = json.decode<WrittenMargins>(plant_json)
   settings
 }

@@ -77,7 +77,7 @@ fn answer_lines(
 
 // Logs a grant or a refusal for one line of a feed, and returns whether it was a valid reading.
 fn answer_line(skid: Skid, seconds: Seconds, low: Grams?, line_number: Int, line: Line) -> Bool {
-  // A valid reading gets one request, whose entry is written in the same turn.
+  // A valid reading gets one request, which is logged before the log's permit is released.
   claim semaphore.with_permit.calls.size == 1
   claim enrich.calls.size <= 1
   claim if succeeds and result { enrich called }
@@ -119,11 +119,11 @@ fn answer_line(skid: Skid, seconds: Seconds, low: Grams?, line_number: Int, line
     name == skid.name and every enrich(_, _) returned outcome { outcome is not :granted(_, _) }
   }
 
-  source = "{skid.name} line {line_number}"
+  label = "{skid.name} line {line_number}"
   reading = feed.parse_reading(line) catch e {
     logbook.record(() => {
       Totals.count_refusal(skid.name)
-      Entry { text: "{source}: refused: bad reading: {e.reason}" }
+      Entry { text: "{label}: refused: bad reading: {e.reason}" }
     })
 
     return false
@@ -137,7 +137,7 @@ fn answer_line(skid: Skid, seconds: Seconds, low: Grams?, line_number: Int, line
       :unreachable(_) | :tank_too_low(_, _) => Totals.count_refusal(skid.name)
     }
 
-    Entry { text: "{source}: {describe(outcome, batch)}", warning: warning_after(outcome, low) }
+    Entry { text: "{label}: {describe(outcome, batch)}", warning: warning_after(outcome, low) }
   })
 
   true

@@ -125,7 +125,7 @@ fn perform(action: Action) -> Reply {
   }
 }
 
-// The ticket's tank, with a reserve of 5 g and a capacity of 20 g.
+// A tank that takes one action at a time, with a reserve of 5 g and a capacity of 20 g.
 fn model_reply(edit model: ModelTank, action: Action) -> Reply {
   match action {
     :ask(asked) => :answer(model_answer(edit model.level, 5, asked))
