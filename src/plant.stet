@@ -28,15 +28,15 @@ fn has_distinct_names(skids: [Skid]) -> Bool {
   Set.of(skids.map(skid => skid.name)).size == skids.size
 }
 
-// A Decimal is also read from a string such as "0.2", but a margin has to be written as a number.
-data WrittenMargin { margin: F64 = 0 }
-data WrittenMargins { skids: List<WrittenMargin> }
-
-WrittenMargins is Json
-
 // No unknown setting is skipped, so a misspelled one can't be lost.
 pub fn parse(plant_json: [u8]) -> Plant {
   settings = json.decode_strict<Plant>(plant_json)
-  _ = json.decode<WrittenMargins>(plant_json)
+  for skid in json.parse(plant_json).at("skids").items() { refuse_quotes(skid.at("margin")) }
   settings
+}
+
+// A floor or a ceiling may be in quotes, as in "37.5", but a margin may not. Decoding takes any
+// Decimal either way and doesn't say which it found, so this looks at the JSON itself.
+fn refuse_quotes(number: json.Node) {
+  if number.value() is :text(_) { fail number.error("must be a number") }
 }

@@ -47,6 +47,11 @@ test "a margin that's negative, too fine or not a number is refused by name" {
   expect problem_with("39},", "39}, \"margin\": {margin},") == "\"skids[0].margin\": {reason}"
 }
 
+test "a floor or a ceiling may be in quotes, but no skid's margin may" {
+  expect parse(two_skids.replace("37.5", `"37.5"`).replace("38", `"38"`)) == parse(two_skids)
+  expect problem_with("38},", `38}, "margin": "0",`) == `"skids[1].margin": must be a number`
+}
+
 test "a wrong setting is refused, with its place and the reason" {
   expect problem_with("500", "-1") == `"reserve_grams": must be at least 0`
   expect problem_with("500", "0.5") == `"reserve_grams": must be a whole number`
